@@ -1,0 +1,43 @@
+// Parses the lines that a client sends. README.md describes the protocol.
+import time
+import ./events { Event, EventName, Name }
+import ./rejection { bad, Rejection }
+
+pub const max_line_size = 8_192
+pub const max_batch_size = 10_000
+
+pub type Request =
+  | load(count: Size)  // That many lines follow, each with an event.
+  | bad_load           // There's no telling how many lines follow.
+
+pub fn parse_request(line: [u8]) -> Request {
+  words = line.utf8()?.words().list() else []
+  match words {
+    ["LOAD", count] if parse_number(count, 1, max_batch_size) is some(n) => :load(n)
+    ["LOAD", ..] => :bad_load
+    else => fail Rejection { code: :unknown, message: "that isn't a command" }
+  }
+}
+
+pub fn parse_event(line: [u8]) -> Event {
+  text = line.utf8() else fail bad("it isn't UTF-8")
+  [account, time_text, name] = text.words().list() else fail bad("expected ACCOUNT TIME EVENT")
+  Event {
+    account: parse_name(account),
+    time: time.parse(time_text) else fail bad("a time looks like 2027-01-31T09:30:00Z"),
+    name: parse_event_name(name),
+  }
+}
+
+fn parse_name(word: Str) -> Name {
+  Name.of(word) else fail bad("a name is 1 to {events.max_name_size} bytes of printable text")
+}
+
+fn parse_event_name(word: Str) -> EventName {
+  EventName.of(parse_name(word)) else fail bad("an event's name can't begin with ! or contain |")
+}
+
+fn parse_number(word: Str, low: Size, high: Size) -> Size? {
+  number = try word.parse_digits(10)
+  if low <= number <= high { Size.of(number) } else { none }
+}

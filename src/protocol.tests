@@ -1,0 +1,34 @@
+test "LOAD says how many events follow" {
+  expect parse_request("LOAD 1") == :load(1)
+  expect parse_request(" LOAD\t10000 ") == :load(10_000)
+  expect parse_request("LOAD {each("", "0", "-1", "10001", "1 2", "9".repeat(30))}") == :bad_load
+}
+
+test "anything else isn't a command" {
+  expect parse_request(each("", "load 1", "HELLO")) fails Rejection { code: :unknown, .. }
+  expect parse_request([0xff]) fails Rejection { code: :unknown, .. }
+}
+
+test "an event's time can be in any zone" {
+  expected = Event { account: "ann", time: Moment.from_ms(1_500), name: "signup" }
+  expect parse_event("ann 1970-01-01T00:00:01.5Z signup") == expected
+  expect parse_event("ann 1970-01-01T02:00:01.5+02:00 signup") == expected
+}
+
+test "a malformed event is rejected" {
+  line = each(
+    "",
+    "ann 2027-01-01T00:00:00Z",
+    "ann 2027-01-01T00:00:00Z signed up",
+    "ann 2027-02-30T00:00:00Z signup",
+    "ann 2027-01-01T00:00:00 signup",
+    "ann 2027-01-01T00:00:00Z !signup",
+    "a\u{7}n 2027-01-01T00:00:00Z signup",
+  )
+  expect parse_event(line) fails Rejection { code: :bad, .. }
+}
+
+test "no line makes a parser panic" (line: List<u8>) {
+  _ = parse_request(line) catch _ {}
+  _ = parse_event(line) catch _ {}
+}

@@ -1,0 +1,54 @@
+// The saved events, which all sessions share. They're only ever added to.
+import server/saved_state
+import server/store
+import ./events { Event }
+
+// Accounts and kinds of event are numbered from 0, in the order that they were first loaded.
+pub type AccountId = u32
+pub type Kind = u32
+
+// The last part is the number of events that were loaded before this one. So an account's events
+// are next to each other, in order of time and then in the order that they were loaded.
+type EventKey = (AccountId, Moment, Size)
+
+pub type State {
+  accounts: store.Table<Text, AccountId> = store.Table(),
+  kinds: store.Table<Text, Kind> = store.Table(),
+  events: store.Table<EventKey, Kind> = store.Table(),
+}
+
+pub State is store.Tables
+
+pub const database = saved_state.Database<State>.new()
+
+pub State is saved_state.Stored {
+  // This runs after every change, and nothing is saved if a rule is broken.
+  fn rules(before: State, after: State, edit tx: saved_state.Tx) {
+    events_are_fixed = after.events.all_old_rows(before.events, _ => false)
+    tx.guard_rule("an event is never changed or removed", events_are_fixed)
+
+    numbers_are_fixed = after.accounts.all_old_rows(before.accounts, _ => false)
+      and after.kinds.all_old_rows(before.kinds, _ => false)
+    tx.guard_rule("a name keeps its number", numbers_are_fixed)
+  }
+}
+
+pub fn State.load(edit self, batch: [Event]) {
+  for event in batch {
+    account = @accounts.get(event.account) else @add_account(event.account)
+    kind = @kinds.get(event.name) else @add_kind(event.name)
+    @events.insert((account, event.time, @events.size()), kind)
+  }
+}
+
+fn State.add_account(edit self, name: Str) -> AccountId {
+  id = u32(@accounts.size())
+  @accounts.insert(name, id)
+  id
+}
+
+fn State.add_kind(edit self, name: Str) -> Kind {
+  kind = u32(@kinds.size())
+  @kinds.insert(name, kind)
+  kind
+}

@@ -1,0 +1,30 @@
+fn event(account: events.Name, second: Int, name: events.EventName) -> Event {
+  Event { account, time: Moment.from_seconds(second), name }
+}
+
+test "an account's events are kept together, by time and then in the order they were loaded" {
+  var state = State {}
+  state.load([event("ann", 9, "a"), event("bo", 1, "b"), event("ann", 5, "c")])
+  state.load([event("ann", 5, "b"), event("ann", -5, "d"), event("ann", 5, "b")])
+  expect state.events.all().values() == [3, 2, 1, 1, 0, 1]
+}
+
+// Returns whether the rules allow this edit, starting from a State that has one event.
+fn is_allowed(make_edit: fn(edit State)) -> Bool {
+  var before = State {}
+  before.load([event("ann", 0, "signup")])
+
+  var after = copy before, tx = saved_state.fake_tx("", Moment.epoch())
+  make_edit(edit after)
+  saved_state.run_rules(before, after, edit tx)
+  tx.broken_rule is none
+}
+
+test "what's been loaded can be added to, but not changed" {
+  key: EventKey = (0, Moment.epoch(), 0)
+  expect is_allowed(state => state.load([event("ann", 0, "signup"), event("bo", 0, "pay")]))
+  expect not is_allowed(state => state.events.put(key, 1))
+  expect not is_allowed(state => { _ = state.events.remove(key) })
+  expect not is_allowed(state => state.accounts.put("ann", 1))
+  expect not is_allowed(state => state.kinds.put("signup", 1))
+}

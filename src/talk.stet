@@ -1,0 +1,84 @@
+// Handles one connection: it reads each request, carries it out, and sends the reply.
+import error
+import net
+import server/listener
+import server/rules
+import ./events { Event }
+import ./protocol { max_batch_size, max_line_size }
+import ./rejection { bad, Rejection }
+import ./state { database }
+
+pub const options: listener.Options = listener.Options {
+  request_read_timeout: 60s,
+  shutdown_timeout: 4s,
+  files_per_connection: 0,
+  memory_per_connection: 1 << 20,
+}
+
+pub fn handle_connection(edit connection: listener.Connection) {
+  loop {
+    connection.mark_idle()  // A shutdown doesn't wait for a connection that is between requests.
+    line = connection.read_line(max_line_size)
+
+    // The client may be speaking another protocol, so its later lines mustn't run as commands.
+    request = protocol.parse_request(line) catch why { return connection.send("{why.reply()}\n") }
+
+    reply = match request {
+      :load(count) => load(read_batch(edit connection, count)) catch Rejection(why) { why.reply() }
+      :bad_load => {
+        why = bad("expected LOAD COUNT, with a count from 1 to {max_batch_size}")
+        return connection.send("{why.reply()}\n")
+      }
+    }
+
+    connection.send("{reply}\n")
+  }
+}
+
+// Reads all of the batch's lines even if one is malformed, so that none is taken for a command.
+fn read_batch(edit connection: listener.Connection, count: Size) -> List<Event> {
+  var batch = List<Event>(), first_problem: Rejection? = none
+  for number in 1..=count {
+    line = connection.read_line(max_line_size)
+    event = protocol.parse_event(line) catch why {
+      if first_problem is none { first_problem = bad("event {number}: {why.message}") }
+      continue
+    }
+
+    batch.push(event)
+  }
+
+  if first_problem is some(why) { fail why }
+  batch
+}
+
+// Returns once the batch is on disk.
+fn load(batch: [Event]) -> Text {
+  database.change(rules.no_caller(), (state, _) => state.load(batch)) catch e {
+    Log.line("can't save a batch: {e}")
+    fail why_not_saved(e)
+  }
+
+  "OK loaded={batch.size}"
+}
+
+fn why_not_saved(failure: error.Error) -> Rejection {
+  if not failure.had_no_effect() {
+    Rejection { code: :unsure, message: "the batch may or may not have been saved" }
+  } else if failure.status == 507 {
+    Rejection { code: :full, message: "the server has no room for more events" }
+  } else {
+    Rejection { code: :down, message: "the batch wasn't saved" }
+  }
+}
+
+// The listener calls this whenever a connection ends, unless handle_connection returned normally.
+pub fn send_goodbye(socket: net.Conn, reason: listener.EndReason) {
+  why = match reason {
+    :full => Rejection { code: :full, message: "the server has no room for this session" }
+    :too_long => bad("a line can have at most {max_line_size} bytes")
+    :draining | :idle | :stopped(_) | :closed | :aborted => return
+  }
+
+  _ = Net.write(socket, "{why.reply()}\n")
+}
