@@ -1,4 +1,5 @@
 // An event as a client sends it, and the names that it's made of.
+import sha256
 
 pub const max_name_size = 256
 
@@ -9,6 +10,18 @@ pub type Name = Text where is_name(it)
 pub type EventName = Text where is_name(it) and not it.starts_with("!") and not it.has('|')
 
 pub data Event { account: Name, time: Moment, name: EventName }
+
+pub type Fingerprint = [u8; 32]
+
+// Two batches have the same fingerprint if they have the same events in the same order.
+pub fn fingerprint(batch: [Event]) -> Fingerprint {
+  var hash = sha256.Sha256.new()
+  for event in batch {
+    hash.add("{event.account} {event.time.micros()} {event.name}\n")
+  }
+
+  hash.digest()
+}
 
 fn is_name(text: Str) -> Bool {
   1 <= text.size <= max_name_size and text.chars.all(c => c != ' ' and not c.is_unsafe_to_print())

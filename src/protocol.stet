@@ -7,16 +7,20 @@ pub const max_line_size = 8_192
 pub const max_batch_size = 10_000
 
 pub type Request =
-  | load(count: Size)  // That many lines follow, each with an event.
-  | bad_load           // There's no telling how many lines follow.
+  | load(batch: Name, count: Size)  // That many lines follow, each with an event.
+  | bad_load                        // There's no telling how many lines follow.
 
 pub fn parse_request(line: [u8]) -> Request {
   words = line.utf8()?.words().list() else []
   match words {
-    ["LOAD", count] if parse_number(count, 1, max_batch_size) is some(n) => :load(n)
-    ["LOAD", ..] => :bad_load
+    ["LOAD", ..] => parse_load(words[1..]) else :bad_load
     else => fail Rejection { code: :unknown, message: "that isn't a command" }
   }
+}
+
+fn parse_load(arguments: [Str]) -> Request? {
+  [batch, count] = arguments else return none
+  :load(try Name.of(batch), try parse_number(count, 1, max_batch_size))
 }
 
 pub fn parse_event(line: [u8]) -> Event {

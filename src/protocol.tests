@@ -1,7 +1,8 @@
-test "LOAD says how many events follow" {
-  expect parse_request("LOAD 1") == :load(1)
-  expect parse_request(" LOAD\t10000 ") == :load(10_000)
-  expect parse_request("LOAD {each("", "0", "-1", "10001", "1 2", "9".repeat(30))}") == :bad_load
+test "LOAD names a batch, and says how many events follow" {
+  expect parse_request("LOAD b 1") == :load("b", 1)
+  expect parse_request(" LOAD b\t10000 ") == :load("b", 10_000)
+  expect parse_request("LOAD {"b".repeat(257)} 1") == :bad_load
+  expect parse_request("LOAD b {each("", "0", "-1", "10001", "1 2", "9".repeat(30))}") == :bad_load
 }
 
 test "anything else isn't a command" {

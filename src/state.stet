@@ -1,7 +1,8 @@
 // The saved events, which all sessions share. They're only ever added to.
 import server/saved_state
 import server/store
-import ./events { Event }
+import ./events { Event, Fingerprint, Name }
+import ./rejection { Rejection }
 
 // Accounts and kinds of event are numbered from 0, in the order that they were first loaded.
 pub type AccountId = u32
@@ -15,6 +16,7 @@ pub type State {
   accounts: store.Table<Text, AccountId> = store.Table(),
   kinds: store.Table<Text, Kind> = store.Table(),
   events: store.Table<EventKey, Kind> = store.Table(),
+  batches: store.Table<Text, Fingerprint> = store.Table(),
 }
 
 pub State is store.Tables
@@ -33,7 +35,21 @@ pub State is saved_state.Stored {
   }
 }
 
-pub fn State.load(edit self, batch: [Event]) {
+// Returns false, and adds nothing, if this batch has been loaded before. So a client that didn't
+// get its reply can send the batch again.
+pub fn State.load(edit self, name: Name, batch: [Event]) -> Bool {
+  fingerprint = events.fingerprint(batch)
+  if @batches.get(name) is some(earlier) {
+    if earlier == fingerprint { return false }
+    fail Rejection { code: :exists, message: "batch {name} was loaded with different events" }
+  }
+
+  @batches.insert(name, fingerprint)
+  @add_events(batch)
+  true
+}
+
+fn State.add_events(edit self, batch: [Event]) {
   for event in batch {
     account = @accounts.get(event.account) else @add_account(event.account)
     kind = @kinds.get(event.name) else @add_kind(event.name)

@@ -4,15 +4,35 @@ fn event(account: events.Name, second: Int, name: events.EventName) -> Event {
 
 test "an account's events are kept together, by time and then in the order they were loaded" {
   var state = State {}
-  state.load([event("ann", 9, "a"), event("bo", 1, "b"), event("ann", 5, "c")])
-  state.load([event("ann", 5, "b"), event("ann", -5, "d"), event("ann", 5, "b")])
+  state.add_events([event("ann", 9, "a"), event("bo", 1, "b"), event("ann", 5, "c")])
+  state.add_events([event("ann", 5, "b"), event("ann", -5, "d"), event("ann", 5, "b")])
   expect state.events.all().values() == [3, 2, 1, 1, 0, 1]
+}
+
+test "a batch's name can only be used again for the same events" {
+  var state = State {}
+  batch = [event("ann", 1, "a"), event("ann", 1, "b")]
+  expect state.load("first", batch)
+  expect not state.load("first", batch)
+
+  different = each(
+    copy batch[..1],
+    batch.reversed(),
+    [batch[0], event("bo", 1, "b")],
+    [batch[0], event("ann", 2, "b")],
+    [batch[0], event("ann", 1, "c")],
+  )
+  expect state.load("first", different) fails Rejection { code: :exists, .. }
+  expect state.events.size() == 2
+
+  expect state.load("second", batch)
+  expect state.events.size() == 4
 }
 
 // Returns whether the rules allow this edit, starting from a State that has one event.
 fn is_allowed(make_edit: fn(edit State)) -> Bool {
   var before = State {}
-  before.load([event("ann", 0, "signup")])
+  before.add_events([event("ann", 0, "signup")])
 
   var after = copy before, tx = saved_state.fake_tx("", Moment.epoch())
   make_edit(edit after)
@@ -22,7 +42,7 @@ fn is_allowed(make_edit: fn(edit State)) -> Bool {
 
 test "what's been loaded can be added to, but not changed" {
   key: EventKey = (0, Moment.epoch(), 0)
-  expect is_allowed(state => state.load([event("ann", 0, "signup"), event("bo", 0, "pay")]))
+  expect is_allowed(state => state.add_events([event("ann", 0, "signup"), event("bo", 0, "pay")]))
   expect not is_allowed(state => state.events.put(key, 1))
   expect not is_allowed(state => { _ = state.events.remove(key) })
   expect not is_allowed(state => state.accounts.put("ann", 1))

@@ -3,7 +3,7 @@ import error
 import net
 import server/listener
 import server/rules
-import ./events { Event }
+import ./events { Event, Name }
 import ./protocol { max_batch_size, max_line_size }
 import ./rejection { bad, Rejection }
 import ./state { database }
@@ -24,9 +24,11 @@ pub fn handle_connection(edit connection: listener.Connection) {
     request = protocol.parse_request(line) catch why { return connection.send("{why.reply()}\n") }
 
     reply = match request {
-      :load(count) => load(read_batch(edit connection, count)) catch Rejection(why) { why.reply() }
+      :load(name, count) => load(name, read_batch(edit connection, count)) catch Rejection(why) {
+        why.reply()
+      }
       :bad_load => {
-        why = bad("expected LOAD COUNT, with a count from 1 to {max_batch_size}")
+        why = bad("expected LOAD BATCH COUNT, with a count from 1 to {max_batch_size}")
         return connection.send("{why.reply()}\n")
       }
     }
@@ -53,18 +55,21 @@ fn read_batch(edit connection: listener.Connection, count: Size) -> List<Event> 
 }
 
 // Returns once the batch is on disk.
-fn load(batch: [Event]) -> Text {
-  database.change(rules.no_caller(), (state, _) => state.load(batch)) catch e {
+fn load(name: Name, batch: [Event]) -> Text {
+  is_new = database.change(
+    rules.no_caller(),
+    (state, _) => state.load(name, batch),
+  ) catch error.Error(e) {
     Log.line("can't save a batch: {e}")
     fail why_not_saved(e)
   }
 
-  "OK loaded={batch.size}"
+  if is_new { "OK loaded={batch.size}" } else { "OK repeated={batch.size}" }
 }
 
 fn why_not_saved(failure: error.Error) -> Rejection {
   if not failure.had_no_effect() {
-    Rejection { code: :unsure, message: "the batch may or may not have been saved" }
+    Rejection { code: :unsure, message: "the batch may not have been saved, so send it again" }
   } else if failure.status == 507 {
     Rejection { code: :full, message: "the server has no room for more events" }
   } else {
