@@ -1,0 +1,105 @@
+// Each letter is a kind of event. "a!x bc d" is a, then b or c with no x before it, and then d.
+fn funnel_of(steps: Str, limit: Duration) -> Funnel {
+  Funnel {
+    steps: steps.words().map(word => {
+      (kinds, forbidden) = word.cut('!')
+      Step { kinds: kinds_of(kinds), forbidden_next: kinds_of(forbidden else "") }
+    }),
+    limit,
+  }
+}
+
+fn kinds_of(letters: Str) -> List<Kind> { letters.bytes.map(letter => u32(letter)) }
+
+// Each letter is an event, and each dot lets a second pass.
+fn history_of(story: Str) -> History {
+  var events = List<Occurrence>(), time = Moment.epoch()
+  for letter in story.bytes {
+    if letter == '.' { time += 1s } else { events.push(Occurrence { time, kind: letter }) }
+  }
+
+  History { events }
+}
+
+fn attempt(steps: Str, story: Str) -> Attempt {
+  funnel_of(steps, 3s).furthest_attempt(history_of(story))
+}
+
+test "steps have to come in order, and other events are ignored" {
+  expect attempt("a b c", "") == []
+  expect attempt("a b c", "b.c") == []
+  expect attempt("a b c", "c.b.a") == [2]
+  expect attempt("a b c", "axc.bx.c") == [0, 3, 5]
+  expect attempt("a bc d", "a.c.d") == [0, 1, 2]
+}
+
+test "the limit runs from the first step, and its last instant counts" {
+  expect attempt("a b c", "a..b.c") == [0, 1, 2]
+  expect attempt("a b c", "a..b..c") == [0, 1]
+}
+
+test "one event never satisfies two steps" {
+  expect attempt("a a a", "a") == [0]
+  expect attempt("a a a", "aa") == [0, 1]
+  expect attempt("ab bc", "b") == [0]
+}
+
+test "a forbidden event matters only in its own gap, and doesn't undo earlier steps" {
+  expect attempt("a b!x c", "abxc") == [0, 1]
+  expect attempt("a b!x c", "xaxbcx") == [1, 3, 4]
+  expect attempt("a b!x c", "abxbc") == [0, 3, 4]
+}
+
+test "an event that satisfies a step isn't between the steps" {
+  expect attempt("a!b b", "ab") == [0, 1]
+  expect attempt("a!a b", "aab") == [1, 2]
+}
+
+test "a later attempt can succeed where the first failed, and a worse one doesn't hide a better" {
+  expect attempt("a b c", "a.b.a.b..c") == [2, 3, 4]
+  expect attempt("a b c", "a.b.a.c") == [0, 1, 3]
+  expect attempt("a b c", "ab....a") == [0, 1]
+}
+
+test "of equally far attempts, the first to get there is taken, from its latest start" {
+  expect attempt("a b c", "a.a.bb.c.abc") == [1, 2, 4]
+}
+
+// Lists every attempt there is, by trying every way to choose events.
+fn all_attempts(funnel: Funnel, events: [Occurrence]) -> List<Attempt> {
+  var found = List<Attempt>()
+  for choice in 0..(1 << events.size) {
+    var chosen = Attempt()
+    for at in 0..events.size {
+      if (choice >> at) % 2 == 1 { chosen.push(at) }
+    }
+
+    if chosen.size <= funnel.steps.size and follows(funnel, events, chosen) { found.push(chosen) }
+  }
+
+  found
+}
+
+fn follows(funnel: Funnel, events: [Occurrence], chosen: Attempt) -> Bool {
+  for step, at in chosen {
+    if not funnel.steps[step].kinds.has(events[at].kind) { return false }
+    if events[at].time > events[chosen[0]].time + funnel.limit { return false }
+    if step == 0 { continue }
+    between = events[chosen[step - 1] + 1..at]
+    if between.any(event => funnel.steps[step - 1].forbidden_next.has(event.kind)) { return false }
+  }
+
+  true
+}
+
+test "for every short history, the attempt is the best of all that there are" {
+  steps = each("a b c", "a a b", "a b a b", "a!c b!a c", "ab!b bc!c a", "a!a b!b ab!c c")
+  funnel = funnel_of(steps, each(0s, 1s))
+  for number in 0..4.pow(7) {
+    story = List.filled_by(7, i => "abc.".bytes[(number >> (2 * i)) % 4]).utf8_lossy()
+    history = history_of(story)
+    best = all_attempts(funnel, history.events)
+      .min_by(it => (-it.size, it.last() else 0, -(it.first() else 0), copy it))
+    expect some(funnel.furthest_attempt(history)) == best
+  }
+}
