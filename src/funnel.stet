@@ -1,4 +1,5 @@
 // Finds how far one account got through a funnel.
+part proofs/funnel
 
 // Each distinct event name has a number.
 pub type Kind = u32
@@ -20,16 +21,65 @@ pub data History { events: List<Occurrence> }
 // For each step that was taken, the position in the history of the event that satisfied it.
 pub type Attempt = List<Size>
 
+// What it means to have taken the first `attempt.size` steps. Each event comes strictly after the
+// one before, so none satisfies two steps.
+pub spec fn Funnel.allows(self, history: History, attempt: [Size]) -> Bool {
+  events = history.events
+  attempt.size <= @steps.size
+    and every at in attempt { at < events.size }
+    and every step, at in attempt {
+      @steps[step].kinds.has(events[at].kind)
+        and events[at].time - events[attempt[0]].time <= @limit
+    }
+    and every step in 1..attempt.size { attempt[step - 1] < attempt[step] }
+    and every step in 1..attempt.size {
+      every at in attempt[step - 1] + 1..attempt[step] {
+        not @steps[step - 1].forbidden_next.has(events[at].kind)
+      }
+    }
+}
+
 // Returns an attempt that got as far as any did, which is empty if the account never began. Of
 // several, it's the one that got there first, then the one that began last, and then the one that
 // took the steps in between earliest.
 pub fn Funnel.furthest_attempt(self, history: History) -> Attempt {
+  // The account really took these steps, and no attempt of its took more.
+  claim @allows(history, result)
+  claim every rival: List<Size> {
+    if @allows(history, rival) { rival.size <= result.size }
+  }
+
   // open[n] has taken n steps and met no forbidden event since, or is empty if no attempt has. Of
   // all such attempts it began last, so it has the most time left, and the others can be forgotten.
   var open = List.filled(@steps.size + 1, Attempt()), furthest = Attempt()
   for at in 0..history.events.size {
+    invariant @are_open(open, history, at) and @allows(history, furthest)
+    invariant every taken in furthest.size + 1..open.size { open[taken].is_empty() }
+    invariant every rival: List<Size> {
+      if @allows(history, rival) and ends_before(rival, at) { rival.size <= furthest.size }
+    }
+
+    invariant every rival: List<Size> { @covers(open, history, rival, at) }
+
     if furthest.size == @steps.size { break }
+    spec before = open
     @advance(edit open, history, at)
+    proof stay_open(self, before, open, history, at)
+    prove every rival: List<Size> {
+      @covers(open, history, rival, at + 1)
+        and if @allows(history, rival) and ends_before(rival, at + 1) {
+          rival.size <= furthest.size
+            or (rival.size == furthest.size + 1 and not open[rival.size].is_empty())
+        }
+    } by {
+      if not rival.is_empty() {
+        spec shorter: List<Size> = rival[..rival.size - 1]
+        if @allows(history, rival) { prefix_is_allowed(self, history, rival) }
+        prove @covers(before, history, shorter, at)
+        stay_covered(self, before, open, history, rival, at)
+      }
+    }
+
     if not open[furthest.size + 1].is_empty() { furthest = open[furthest.size + 1] }
   }
 
@@ -38,10 +88,21 @@ pub fn Funnel.furthest_attempt(self, history: History) -> Attempt {
 
 // Updates the open attempts for the event at position `at`.
 fn Funnel.advance(self, edit open: List<Attempt>, history: History, at: Size) {
+  proved require open.size == @steps.size + 1 and at < history.events.size
+  proved require every attempt in open {
+    every position in attempt { position < at }
+  }
+
+  claim @has_advanced(old open, open, history, at)
+
   event = history.events[at]
 
   // Going from the last step to the first keeps an attempt from using this event twice.
   for taken in reverse 0..@steps.size {
+    invariant open.size == (old open).size
+    invariant every i in 0..=taken { open[i] == (old open)[i] }
+    invariant every i in taken..@steps.size { open[i + 1] == @next_open(old open, history, at, i) }
+
     step = @steps[taken]
     if step.forbidden_next.has(event.kind) { open[taken + 1].clear() }
     if open[taken].size != taken or not step.kinds.has(event.kind) { continue }
