@@ -1,6 +1,8 @@
 // These tests run the real main on a simulated network, disk and clock.
 import tasks
-import server/scenarios { checkpoint, power_loss, send_sigterm, start, write_bytes }
+import server/scenarios {
+  checkpoint, close, power_loss, send_sigterm, set_disk_fault, start, wait, write_bytes,
+}
 
 with scenarios
 
@@ -20,6 +22,7 @@ test "a confirmed batch is remembered after a power failure" {
 
     power_loss()
     start([])
+    expect send("after", "SNAPSHOT") == "OK events=2 accounts=1"
     expect send("after", "LOAD b 2\n{signup}\n{signup}") == "OK repeated=2"
     expect send("after", "LOAD b 1\n{signup}")
       == "ERR exists batch b was loaded with different events"
@@ -30,6 +33,7 @@ test "when three clients send the same batch at once, it's loaded once" {
   with_server(() => {
     replies = simulate(only: [], () => tasks.map_index(3, i => send("c{i}", "LOAD b 1\n{signup}")))
     expect replies.sorted() == ["OK loaded=1", "OK repeated=1", "OK repeated=1"]
+    expect send("reader", "SNAPSHOT") == "OK events=1 accounts=1"
   })
 }
 
@@ -37,6 +41,7 @@ test "the first bad event in a batch is named, and the lines after it aren't tak
   with_server(() => {
     expect send("loader", "LOAD b 4\n{signup}\nann today pay\nLOAD b 1\n{signup}")
       == "ERR bad event 2: a time looks like 2027-01-31T09:30:00Z"
+    expect send("loader", "SNAPSHOT") == "OK events=0 accounts=0"
     expect send("loader", "LOAD b 1\n{signup}") == "OK loaded=1"
   })
 }
@@ -51,6 +56,56 @@ test "a line that leaves the server unsure what comes next closes the connection
     reply = write_bytes("stranger", "{line}\nLOAD b 1\n{signup}\n", 1s)
     expect reply.bytes() == expected
     expect reply.is_closed()
+  })
+}
+
+test "a session outlasts a typing mistake and a coffee break, and ends at QUIT" {
+  with_server(() => {
+    expect send("analyst", "SNAPSHOT") == "OK events=0 accounts=0"
+    expect send("analyst", "SNAPSHTO") == "ERR unknown that isn't a command"
+    wait(50m, jumps: 10)
+    reply = write_bytes("analyst", "QUIT\n", 1s)
+    expect reply.bytes() == "OK\n"
+    expect reply.is_closed()
+  })
+}
+
+test "a batch that's cut off loads nothing" {
+  with_server(() => {
+    expect send("loader", "LOAD b 2\n{signup}") == ""
+    expect write_bytes("loader", "bo 2027-01-01T09:00:00Z sign", 1s).bytes() == ""
+    close("loader")
+    wait(1s)
+    expect send("reader", "SNAPSHOT") == "OK events=0 accounts=0"
+  })
+}
+
+test "a batch that doesn't fit on the disk isn't seen, and can be sent again" {
+  with_server(() => {
+    set_disk_fault(:full)
+    expect send("loader", "LOAD b 1\n{signup}") == "ERR full the server has no room for more events"
+    expect send("reader", "SNAPSHOT") == "OK events=0 accounts=0"
+
+    set_disk_fault(:ok)
+    expect send("loader", "LOAD b 1\n{signup}") == "OK loaded=1"
+  })
+}
+
+// This runs many times, each with a different crash, power loss or disk fault inside `simulate`.
+test "whatever fails, a batch is saved whole or not at all, and a retry leaves one copy" {
+  with_server(() => {
+    request = "LOAD b 2\n{signup}\nbo 2027-01-01T09:00:00Z signup"
+    reply = simulate(() => send("loader", request))
+
+    seen = send("reader", "SNAPSHOT")
+    was_saved = seen == "OK events=2 accounts=2"
+    expect was_saved or (seen == "OK events=0 accounts=0" and not reply.starts_with("OK"))
+    if reply.starts_with("ERR full") or reply.starts_with("ERR down") { expect not was_saved }
+
+    expect send("retry", request) == if was_saved { "OK repeated=2" } else { "OK loaded=2" }
+    power_loss()
+    start([])
+    expect send("later", "SNAPSHOT") == "OK events=2 accounts=2"
   })
 }
 

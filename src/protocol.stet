@@ -9,13 +9,34 @@ pub const max_batch_size = 10_000
 pub type Request =
   | load(batch: Name, count: Size)  // That many lines follow, each with an event.
   | bad_load                        // There's no telling how many lines follow.
+  | quit
+  | command(Command)
+
+// These work on the client's own session.
+pub type Command = | snapshot
 
 pub fn parse_request(line: [u8]) -> Request {
   words = line.utf8()?.words().list() else []
   match words {
     ["LOAD", ..] => parse_load(words[1..]) else :bad_load
-    else => fail Rejection { code: :unknown, message: "that isn't a command" }
+    ["QUIT"] => :quit
+    else => :command(parse_command(words))
   }
+}
+
+fn parse_command(words: [Str]) -> Command {
+  match words {
+    ["SNAPSHOT"] => :snapshot
+    else => fail explain_usage(words.first() else "")
+  }
+}
+
+const usages: List<Text> = ["SNAPSHOT", "QUIT"]
+
+fn explain_usage(verb: Str) -> Rejection {
+  usage = usages.first_where(it => it.cut(' ').0 == verb)
+    else return Rejection { code: :unknown, message: "that isn't a command" }
+  bad("expected {usage}")
 }
 
 fn parse_load(arguments: [Str]) -> Request? {

@@ -5,6 +5,10 @@ test "LOAD names a batch, and says how many events follow" {
   expect parse_request("LOAD b {each("", "0", "-1", "10001", "1 2", "9".repeat(30))}") == :bad_load
 }
 
+test "a command with the wrong arguments is shown how it's written" {
+  expect parse_request("SNAPSHOT now") fails Rejection { code: :bad, message: "expected SNAPSHOT" }
+}
+
 test "anything else isn't a command" {
   expect parse_request(each("", "load 1", "HELLO")) fails Rejection { code: :unknown, .. }
   expect parse_request([0xff]) fails Rejection { code: :unknown, .. }

@@ -2,7 +2,7 @@
 import server/saved_state
 import server/store
 import ./events { Event, Fingerprint, Name }
-import ./funnel { Kind }
+import ./funnel { History, Kind, Occurrence }
 import ./rejection { Rejection }
 
 // Accounts and kinds of event are numbered from 0, in the order that they were first loaded.
@@ -34,6 +34,8 @@ pub State is saved_state.Stored {
     tx.guard_rule("a name keeps its number", numbers_are_fixed)
   }
 }
+
+// ## Loading
 
 // Returns false, and adds nothing, if this batch has been loaded before. So a client that didn't
 // get its reply can send the batch again.
@@ -67,4 +69,24 @@ fn State.add_kind(edit self, name: Str) -> Kind {
   kind = u32(@kinds.size())
   @kinds.insert(name, kind)
   kind
+}
+
+// ## Reading
+
+// Events and accounts are numbered as they're loaded and never change, so two counts are enough to
+// say which ones there were. An open snapshot holds no copy of them.
+pub data Snapshot { event_count: Size, account_count: Size }
+
+pub fn State.snapshot(self) -> Snapshot {
+  Snapshot { event_count: @events.size(), account_count: @accounts.size() }
+}
+
+pub fn State.history(self, snapshot: Snapshot, account: AccountId) -> History {
+  var occurrences = List<Occurrence>()
+  for row in @events.all().under(account) {
+    (_, time, number) = row.key()
+    if number < snapshot.event_count { occurrences.push(Occurrence { time, kind: row.value() }) }
+  }
+
+  History { events: occurrences }
 }

@@ -6,9 +6,11 @@ import server/rules
 import ./events { Event, Name }
 import ./protocol { max_batch_size, max_line_size }
 import ./rejection { bad, Rejection }
+import ./session { Session }
 import ./state { database }
 
 pub const options: listener.Options = listener.Options {
+  idle_timeout: 1h,  // A session ends with its connection, and people stop to think.
   request_read_timeout: 60s,
   shutdown_timeout: 4s,
   files_per_connection: 0,
@@ -16,24 +18,33 @@ pub const options: listener.Options = listener.Options {
 }
 
 pub fn handle_connection(edit connection: listener.Connection) {
+  var session = Session()
   loop {
     connection.mark_idle()  // A shutdown doesn't wait for a connection that is between requests.
     line = connection.read_line(max_line_size)
-
-    // The client may be speaking another protocol, so its later lines mustn't run as commands.
-    request = protocol.parse_request(line) catch why { return connection.send("{why.reply()}\n") }
-
-    reply = match request {
-      :load(name, count) => load(name, read_batch(edit connection, count)) catch Rejection(why) {
-        why.reply()
-      }
-      :bad_load => {
-        why = bad("expected LOAD BATCH COUNT, with a count from 1 to {max_batch_size}")
-        return connection.send("{why.reply()}\n")
-      }
+    reply = respond(edit connection, edit session, line) catch Rejection(why) {
+      // A stranger may be speaking another protocol, so its later lines mustn't run as commands.
+      // But a typing mistake shouldn't cost anyone their session.
+      is_stranger = why.code is :unknown and not session.has_work()
+      Reply { text: why.reply(), is_last: is_stranger }
     }
 
-    connection.send("{reply}\n")
+    connection.send("{reply.text}\n")
+    if reply.is_last { return }
+  }
+}
+
+data Reply { text: Text, is_last: Bool = false }
+
+fn respond(edit connection: listener.Connection, edit session: Session, line: [u8]) -> Reply {
+  match protocol.parse_request(line) {
+    :command(command) => Reply { text: session.run(database.state(), command) }
+    :load(name, count) => Reply { text: load(name, read_batch(edit connection, count)) }
+    :bad_load => {
+      why = bad("expected LOAD BATCH COUNT, with a count from 1 to {max_batch_size}")
+      Reply { text: why.reply(), is_last: true }
+    }
+    :quit => Reply { text: "OK", is_last: true }
   }
 }
 
