@@ -3,10 +3,8 @@ import server/saved_state
 import server/store
 import ./events { Event, Fingerprint, Name }
 import ./funnel { History, Kind, Occurrence }
+import ./group { AccountId }
 import ./rejection { Rejection }
-
-// Accounts and kinds of event are numbered from 0, in the order that they were first loaded.
-pub type AccountId = u32
 
 // The last part is the number of events that were loaded before this one. So an account's events
 // are next to each other, in order of time and then in the order that they were loaded.

@@ -1,0 +1,80 @@
+// How far each account got through a funnel, and the counts and groups that follow from that.
+import ./funnel { Funnel, History }
+import ./group { AccountId, Group }
+
+// `reached` is the number of steps that the account took.
+pub data Progress { account: AccountId, reached: Size }
+
+pub type Outcome { pub readonly step_count: Size, pub readonly progress: List<Progress> }
+  // Each account counts once.
+  claim every j in 0..@progress.size {
+    every i in 0..j { @progress[i].account < @progress[j].account }
+  }
+
+pub fn measure(funnel: Funnel, among: Group, history_of: pure fn(AccountId) -> History) -> Outcome {
+  // Every account of the group is there, at the furthest step that it reached, and no other is.
+  claim result.step_count == funnel.steps.size and result.progress.size == among.accounts.size
+  claim every i, account in among.accounts {
+    result.progress[i].account == account
+      and result.progress[i].reached == funnel.furthest_attempt(history_of(account)).size
+  }
+
+  var progress = List<Progress>()
+  for account in among.accounts {
+    attempt = funnel.furthest_attempt(history_of(account))
+    progress.push(Progress { account, reached: attempt.size })
+  }
+
+  Outcome { step_count: funnel.steps.size, progress }
+}
+
+// The accounts that reached this step. Steps are numbered from 1, and everyone reaches step 0.
+pub fn Outcome.survivors(self, step: Size) -> Group {
+  claim every account: AccountId {
+    result.accounts.has(account)
+      == @progress.any(it => it.account == account and it.reached >= step)
+  }
+
+  Group { accounts: @progress.filter(it => it.reached >= step).map(it => it.account) }
+}
+
+// The accounts that reached the step before this one, and got no further.
+pub fn Outcome.dropouts(self, step: Size) -> Group {
+  claim every account: AccountId {
+    result.accounts.has(account)
+      == @progress.any(it => it.account == account and it.reached + 1 == step)
+  }
+
+  Group { accounts: @progress.filter(it => it.reached + 1 == step).map(it => it.account) }
+}
+
+pub data Counts { reached: Size, dropped: Size }
+
+pub fn Outcome.counts(self, step: Size) -> Counts {
+  // The counts are the sizes of the groups that a client can save.
+  claim result.reached == @survivors(step).accounts.size
+  claim result.dropped == @dropouts(step).accounts.size
+
+  Counts {
+    reached: @progress.count(it => it.reached >= step),
+    dropped: @progress.count(it => it.reached + 1 == step),
+  }
+}
+
+// Those who continued and those who dropped out add up exactly to the previous step's count.
+pub proof fn counts_add_up(outcome: Outcome, step: Size) {
+  require step >= 1
+  claim outcome.counts(step).reached + outcome.counts(step).dropped
+    == outcome.counts(step - 1).reached
+  claim outcome.counts(0).reached == outcome.progress.size
+}
+
+// Nobody is lost between two steps, appears from nowhere, or both continues and drops out.
+pub proof fn nobody_is_lost(outcome: Outcome, step: Size, account: AccountId) {
+  require step >= 1
+
+  spec continued = outcome.survivors(step).accounts.has(account)
+  spec dropped = outcome.dropouts(step).accounts.has(account)
+  claim outcome.survivors(step - 1).accounts.has(account) == (continued or dropped)
+  claim not (continued and dropped)
+}
