@@ -1,7 +1,8 @@
 // An event as a client sends it, and the names that it's made of.
 import sha256
+import ./rejection { bad }
 
-pub const max_name_size = 256
+const max_name_size = 256
 
 // A name is one word, so it can be sent back in a reply as it is.
 pub type Name = Text where is_name(it)
@@ -10,6 +11,14 @@ pub type Name = Text where is_name(it)
 pub type EventName = Text where is_name(it) and not it.starts_with("!") and not it.has('|')
 
 pub data Event { account: Name, time: Moment, name: EventName }
+
+pub fn parse_name(word: Str) -> Name {
+  Name.of(word) else fail bad("a name is 1 to {max_name_size} bytes of printable text")
+}
+
+pub fn parse_event_name(word: Str) -> EventName {
+  EventName.of(parse_name(word)) else fail bad("an event's name can't begin with ! or contain |")
+}
 
 pub type Fingerprint = [u8; 32]
 

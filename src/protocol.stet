@@ -1,6 +1,7 @@
 // Parses the lines that a client sends. README.md describes the protocol.
 import time
-import ./events { Event, EventName, Name }
+import ./definition { Definition }
+import ./events { Event, Name, parse_event_name, parse_name }
 import ./rejection { bad, Rejection }
 
 pub const max_line_size = 8_192
@@ -13,7 +14,7 @@ pub type Request =
   | command(Command)
 
 // These work on the client's own session.
-pub type Command = | snapshot
+pub type Command = snapshot | funnel(name: Name, definition: Definition)
 
 pub fn parse_request(line: [u8]) -> Request {
   words = line.utf8()?.words().list() else []
@@ -27,11 +28,14 @@ pub fn parse_request(line: [u8]) -> Request {
 fn parse_command(words: [Str]) -> Command {
   match words {
     ["SNAPSHOT"] => :snapshot
+    ["FUNNEL", name, "WITHIN", limit, "STEPS", ..] => {
+      :funnel(parse_name(name), definition.parse(limit, words[5..]))
+    }
     else => fail explain_usage(words.first() else "")
   }
 }
 
-const usages: List<Text> = ["SNAPSHOT", "QUIT"]
+const usages: List<Text> = ["SNAPSHOT", "FUNNEL NAME WITHIN LIMIT STEPS STEP...", "QUIT"]
 
 fn explain_usage(verb: Str) -> Rejection {
   usage = usages.first_where(it => it.cut(' ').0 == verb)
@@ -52,14 +56,6 @@ pub fn parse_event(line: [u8]) -> Event {
     time: time.parse(time_text) else fail bad("a time looks like 2027-01-31T09:30:00Z"),
     name: parse_event_name(name),
   }
-}
-
-fn parse_name(word: Str) -> Name {
-  Name.of(word) else fail bad("a name is 1 to {events.max_name_size} bytes of printable text")
-}
-
-fn parse_event_name(word: Str) -> EventName {
-  EventName.of(parse_name(word)) else fail bad("an event's name can't begin with ! or contain |")
 }
 
 fn parse_number(word: Str, low: Size, high: Size) -> Size? {

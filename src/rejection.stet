@@ -3,6 +3,7 @@
 pub type Code =
   | unknown  // There's no such command.
   | bad      // An argument or an event is malformed or out of range.
+  | missing  // There's no snapshot, or nothing that has the name.
   | exists   // The name is taken.
   | full     // There's no room on the server.
   | unsure   // The disk failed, and the batch may or may not have been saved.

@@ -21,6 +21,8 @@ pub State is store.Tables
 
 pub const database = saved_state.Database<State>.new()
 
+pub fn State.new() -> State { State {} }
+
 pub State is saved_state.Stored {
   // This runs after every change, and nothing is saved if a rule is broken.
   fn rules(before: State, after: State, edit tx: saved_state.Tx) {
@@ -78,6 +80,8 @@ pub data Snapshot { event_count: Size, account_count: Size }
 pub fn State.snapshot(self) -> Snapshot {
   Snapshot { event_count: @events.size(), account_count: @accounts.size() }
 }
+
+pub fn State.kind_of(self, name: Str) -> Kind? { @kinds.get(name) }
 
 pub fn State.history(self, snapshot: Snapshot, account: AccountId) -> History {
   var occurrences = List<Occurrence>()

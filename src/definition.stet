@@ -1,0 +1,51 @@
+// A funnel as a client writes it, with its events by name.
+import time
+import ./events { EventName }
+import ./funnel { Funnel, Kind, Step }
+import ./rejection { bad }
+
+// These bound the work that a funnel takes for each event.
+const max_steps = 32
+const max_names = 128
+
+pub data NamedStep { names: List<EventName>, forbidden_next: List<EventName> = [] }
+pub data Definition { steps: List<NamedStep>, limit: Duration }
+
+// Parses a limit such as "14d", and words such as "signup !cancel invite|import pay".
+pub fn parse(limit_text: Str, words: [Str]) -> Definition {
+  limit = time.parse_duration(limit_text) else fail bad("a time limit looks like 14d or 1h30m")
+  if limit < 0s { fail bad("a time limit can't be negative") }
+
+  misplaced = bad("a forbidden event has to be between two steps")
+  var steps = List<NamedStep>()
+  for word in words {
+    if word.strip_prefix("!") is some(forbidden) {
+      if steps.is_empty() { fail misplaced }
+      steps[steps.size - 1].forbidden_next.append(parse_names(forbidden))
+    } else {
+      steps.push(NamedStep { names: parse_names(word) })
+    }
+  }
+
+  if not 1 <= steps.size <= max_steps { fail bad("a funnel has 1 to {max_steps} steps") }
+  if not steps[steps.size - 1].forbidden_next.is_empty() { fail misplaced }
+  if steps.sum(step => step.names.size + step.forbidden_next.size) > max_names {
+    fail bad("a funnel can name at most {max_names} events")
+  }
+
+  Definition { steps, limit }
+}
+
+fn parse_names(word: Str) -> List<EventName> {
+  word.split('|').map(name => events.parse_event_name(name))
+}
+
+// `kind_of` returns none for a name that no event has, which therefore can't match or forbid any.
+pub fn Definition.resolve(self, kind_of: fn(Str) -> Kind?) -> Funnel {
+  steps = @steps.map(step => Step {
+    kinds: step.names.filter_map(name => kind_of(name)),
+    forbidden_next: step.forbidden_next.filter_map(name => kind_of(name)),
+  })
+
+  Funnel { steps, limit: @limit }
+}

@@ -1,0 +1,70 @@
+import ./protocol
+
+type Client { state: State = State(), session: Session = Session() }
+
+// Loads events that are written as "ann 5 signup", where the number is of minutes.
+fn Client.load(edit self, lines: [Str]) {
+  batch = lines.map(line => {
+    [account, minutes, name] = line.words().list() else panic("an event has three words")
+    time = Moment.epoch() + 1m * (minutes.to_int() else panic("the minutes are a number"))
+    protocol.parse_event("{account} {time} {name}")
+  })
+
+  _ = @state.load("batch-{@state.snapshot().event_count}", batch)
+}
+
+fn Client.send(edit self, line: Str) -> Text {
+  {
+    :command(command) = protocol.parse_request(line) else panic("it isn't for the session")
+    @session.run(Frozen.of(copy @state), command)
+  } catch why {
+    why.reply()
+  }
+}
+
+const trial = "FUNNEL trial WITHIN 1h STEPS signup invite|import !cancel pay"
+
+// Ann pays, Bo cancels first, Cy pays too late, Di only signs up, and Ed never does.
+fn client_with_trials() -> Client {
+  var client = Client {}
+  client.load(["ann 0 signup", "bo 0 signup", "cy 0 signup", "di 0 signup", "ed 0 pay"])
+  client.load(["ann 30 pay", "bo 25 cancel", "bo 30 pay", "cy 61 pay", "di 5 signup"])
+  client.load(["ann 10 invite", "bo 20 import", "cy 60 invite"])
+  _ = client.send("SNAPSHOT")
+  client
+}
+
+test "a funnel reports each step" {
+  var client = client_with_trials()
+  expect client.send(trial) == """
+    OK lines=3 accounts=5
+    step=1 event=signup reached=4 dropped=1
+    step=2 event=invite|import reached=3 dropped=1
+    step=3 event=pay reached=1 dropped=2
+    """
+}
+
+test "an event that nobody has had satisfies no step, and forbids nothing" {
+  var client = client_with_trials()
+  reply = client.send("FUNNEL f WITHIN 1h STEPS signup !refund pay upgrade")
+  expect reply.contains("event=pay reached=2 dropped=2")
+  expect reply.ends_with("event=upgrade reached=0 dropped=2")
+}
+
+test "a funnel needs a snapshot, which may be empty, and a name that's free" {
+  var client = Client {}
+  expect client.send(trial) == "ERR missing open a SNAPSHOT first"
+  _ = client.send("SNAPSHOT")
+  expect client.send(trial).starts_with("OK lines=3 accounts=0\n")
+  expect client.send(trial) == "ERR exists the name trial is in use"
+}
+
+test "a snapshot's answers stay the same until another is opened" {
+  var client = client_with_trials()
+  before = client.send(trial)
+  client.load(["ann 15 cancel", "fay 0 signup"])
+  expect client.send(trial.replace("trial", "again")) == before
+
+  expect client.send("SNAPSHOT") == "OK events=15 accounts=6"
+  expect client.send(trial.replace("trial", "newer")).ends_with("event=pay reached=0 dropped=3")
+}
