@@ -1,6 +1,7 @@
 // How far each account got through a funnel, and the counts and groups that follow from that.
 import ./funnel { Funnel, History }
 import ./group { AccountId, Group }
+import ./timing { Timings }
 
 // `reached` is the number of steps that the account took.
 pub data Progress { account: AccountId, reached: Size }
@@ -11,7 +12,13 @@ pub type Outcome { pub readonly step_count: Size, pub readonly progress: List<Pr
     every i in 0..j { @progress[i].account < @progress[j].account }
   }
 
-pub fn measure(funnel: Funnel, among: Group, history_of: pure fn(AccountId) -> History) -> Outcome {
+// Also adds each account's furthest attempt to `timings`.
+pub fn measure(
+  funnel: Funnel,
+  among: Group,
+  edit timings: Timings,
+  history_of: pure fn(AccountId) -> History,
+) -> Outcome {
   // Every account of the group is there, at the furthest step that it reached, and no other is.
   claim result.step_count == funnel.steps.size and result.progress.size == among.accounts.size
   claim every i, account in among.accounts {
@@ -21,7 +28,9 @@ pub fn measure(funnel: Funnel, among: Group, history_of: pure fn(AccountId) -> H
 
   var progress = List<Progress>()
   for account in among.accounts {
-    attempt = funnel.furthest_attempt(history_of(account))
+    history = history_of(account)
+    attempt = funnel.furthest_attempt(history)
+    timings.add(history, attempt)
     progress.push(Progress { account, reached: attempt.size })
   }
 

@@ -1,6 +1,8 @@
 // Writes the replies that have several lines.
+import time
 import ./definition { Definition }
 import ./outcome { Outcome }
+import ./timing { Timings }
 
 // The first line says how many follow it.
 fn listing(summary: Str, lines: [Text]) -> Text {
@@ -9,13 +11,25 @@ fn listing(summary: Str, lines: [Text]) -> Text {
   reply
 }
 
-pub fn of_funnel(definition: Definition, outcome: Outcome) -> Text {
+pub fn of_funnel(definition: Definition, outcome: Outcome, timings: Timings) -> Text {
   var lines = List<Text>()
   for index, step in definition.steps {
     counts = outcome.counts(index + 1)
-    label = "step={index + 1} event={step.names.join("|")}"
-    lines.push("{label} reached={counts.reached} dropped={counts.dropped}")
+    var line = "step={index + 1} event={step.names.join("|")}"
+    line.add(" reached={counts.reached} dropped={counts.dropped}")
+    if index > 0 and counts.reached > 0 {
+      times = timings.steps[index - 1]
+      line.add(" from_previous={spread_text(times.from_previous)}")
+      line.add(" from_start={spread_text(times.from_start)}")
+    }
+
+    lines.push(line)
   }
 
   listing("accounts={outcome.progress.size}", lines)
+}
+
+fn spread_text(durations: [Duration]) -> Text {
+  spread = timing.spread(durations)
+  [spread.min, spread.median, spread.p90, spread.max].map(time.format_duration).join("/")
 }

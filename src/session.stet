@@ -8,6 +8,7 @@ import ./protocol { Command }
 import ./rejection { Rejection }
 import ./report
 import ./state { Snapshot, State }
+import ./timing { Timings }
 
 pub type Session { snapshot: Snapshot? = none, saved: Map<Text, Frozen<Outcome>> = Map() }
 
@@ -36,8 +37,10 @@ fn Session.run_funnel(edit self, state: Frozen<State>, name: Name, definition: D
   // This can take seconds, so other sessions are served in the meantime.
   (result, reply) = cores.compute(() => {
     funnel = definition.resolve(event_name => state.kind_of(event_name))
-    measured = outcome.measure(funnel, among, account => state.history(snapshot, account))
-    text = report.of_funnel(definition, measured)
+    var timings = Timings()
+    measured =
+      outcome.measure(funnel, among, edit timings, account => state.history(snapshot, account))
+    text = report.of_funnel(definition, measured, timings)
     (Frozen.of(measured), text)
   }) else fail Rejection { code: :down, message: "the funnel was stopped before it finished" }
 

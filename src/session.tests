@@ -39,9 +39,24 @@ test "a funnel reports each step" {
   expect client.send(trial) == """
     OK lines=3 accounts=5
     step=1 event=signup reached=4 dropped=1
-    step=2 event=invite|import reached=3 dropped=1
-    step=3 event=pay reached=1 dropped=2
+    step=2 event=invite|import reached=3 dropped=1 from_previous=10m0s/20m0s/1h0m0s/1h0m0s from_start=10m0s/20m0s/1h0m0s/1h0m0s
+    step=3 event=pay reached=1 dropped=2 from_previous=20m0s/20m0s/20m0s/20m0s from_start=30m0s/30m0s/30m0s/30m0s
     """
+}
+
+test "times are exact, from a microsecond to the whole calendar" {
+  var client = Client {}
+  lines = [
+    "ann 0000-01-01T00:00:00Z a",
+    "ann 9999-12-31T23:59:59.999999Z b",
+    "bo 2027-01-01T00:00:00Z a",
+    "bo 2027-01-01T00:00:00.000001Z b",
+  ]
+  _ = client.state.load("extremes", lines.map(line => protocol.parse_event(line)))
+  _ = client.send("SNAPSHOT")
+  longest = "87658199h59m59.999999s"
+  expect client.send("FUNNEL f WITHIN 20000y STEPS a b")
+    .ends_with("from_start=1µs/1µs/{longest}/{longest}")
 }
 
 test "an event that nobody has had satisfies no step, and forbids nothing" {
