@@ -15,5 +15,24 @@ pub fn everyone(account_count: u32) -> Group {
   Group { accounts: List.filled_by(account_count, i => u32(i)) }
 }
 
+// `next` is the offset of the following page, unless this is the last.
+pub data Page { accounts: List<AccountId>, next: Size? }
+
+pub fn Group.page(self, offset: Size, limit: Size) -> Page {
+  // A page has the accounts from `offset` on, and the next begins just where it ends. So following
+  // `next` from 0 shows every account once.
+  spec rest = @accounts[min(offset, @accounts.size)..]
+  claim result.accounts == rest[..min(limit, rest.size)]
+  claim if rest.size > limit {
+    result.next is some(next) and next == offset + limit
+  } else {
+    result.next is none
+  }
+
+  start = min(offset, @accounts.size)
+  end = min(start + limit, @accounts.size)
+  Page { accounts: @accounts[start..end], next: if end < @accounts.size { end } else { none } }
+}
+
 expect everyone(0).accounts == []
 expect everyone(3).accounts == [0, 1, 2]

@@ -6,6 +6,7 @@ import ./rejection { bad, Rejection }
 
 pub const max_line_size = 8_192
 pub const max_batch_size = 10_000
+const max_page_size = 10_000
 
 pub type Request =
   | load(batch: Name, count: Size)  // That many lines follow, each with an event.
@@ -14,7 +15,14 @@ pub type Request =
   | command(Command)
 
 // These work on the client's own session.
-pub type Command = snapshot | funnel(name: Name, definition: Definition)
+pub type Command =
+  | snapshot
+  | funnel(name: Name, definition: Definition)
+  | save(name: Name, selection: Selection)
+  | page(group: Name, offset: Size, limit: Size)
+
+// The accounts that go into a new group.
+pub type Selection = survivors(funnel: Name, step: Size) | dropouts(funnel: Name, step: Size)
 
 pub fn parse_request(line: [u8]) -> Request {
   words = line.utf8()?.words().list() else []
@@ -31,11 +39,27 @@ fn parse_command(words: [Str]) -> Command {
     ["FUNNEL", name, "WITHIN", limit, "STEPS", ..] => {
       :funnel(parse_name(name), definition.parse(limit, words[5..]))
     }
+    ["SAVE", name, "SURVIVORS", funnel, step] =>
+      :save(parse_name(name), :survivors(parse_name(funnel), parse_step(step)))
+    ["SAVE", name, "DROPOUTS", funnel, step] =>
+      :save(parse_name(name), :dropouts(parse_name(funnel), parse_step(step)))
+    ["PAGE", group, offset, limit] => :page(
+      parse_name(group),
+      parse_number(offset, 0, Size.largest()) else fail bad("an offset is a number from 0"),
+      parse_number(limit, 1, max_page_size)
+        else fail bad("a page has 1 to {max_page_size} accounts"),
+    )
     else => fail explain_usage(words.first() else "")
   }
 }
 
-const usages: List<Text> = ["SNAPSHOT", "FUNNEL NAME WITHIN LIMIT STEPS STEP...", "QUIT"]
+const usages: List<Text> = [
+  "SNAPSHOT",
+  "FUNNEL NAME WITHIN LIMIT STEPS STEP...",
+  "SAVE NAME SURVIVORS|DROPOUTS FUNNEL STEP",
+  "PAGE GROUP OFFSET LIMIT",
+  "QUIT",
+]
 
 fn explain_usage(verb: Str) -> Rejection {
   usage = usages.first_where(it => it.cut(' ').0 == verb)
@@ -56,6 +80,10 @@ pub fn parse_event(line: [u8]) -> Event {
     time: time.parse(time_text) else fail bad("a time looks like 2027-01-31T09:30:00Z"),
     name: parse_event_name(name),
   }
+}
+
+fn parse_step(word: Str) -> Size {
+  parse_number(word, 1, Size.largest()) else fail bad("a step is a number from 1")
 }
 
 fn parse_number(word: Str, low: Size, high: Size) -> Size? {

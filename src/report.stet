@@ -11,6 +11,11 @@ fn listing(summary: Str, lines: [Text]) -> Text {
   reply
 }
 
+pub fn of_page(names: [Text], total: Size, next: Size?) -> Text {
+  next_text: Text = if next is some(offset) { "{offset}" } else { "end" }
+  listing("accounts={total} next={next_text}", names)
+}
+
 pub fn of_funnel(definition: Definition, outcome: Outcome, timings: Timings) -> Text {
   var lines = List<Text>()
   for index, step in definition.steps {

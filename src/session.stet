@@ -2,15 +2,18 @@
 import cores
 import ./definition { Definition }
 import ./events { Name }
-import ./group
+import ./group { Group }
 import ./outcome { Outcome }
-import ./protocol { Command }
-import ./rejection { Rejection }
+import ./protocol { Command, Selection }
+import ./rejection { bad, Rejection }
 import ./report
 import ./state { Snapshot, State }
 import ./timing { Timings }
 
-pub type Session { snapshot: Snapshot? = none, saved: Map<Text, Frozen<Outcome>> = Map() }
+// Nothing that's saved ever changes, even when a newer snapshot is opened.
+type Saved = funnel(Frozen<Outcome>) | group(Frozen<Group>)
+
+pub type Session { snapshot: Snapshot? = none, saved: Map<Text, Saved> = Map() }
 
 pub fn Session.new() -> Session { Session {} }
 
@@ -26,6 +29,18 @@ pub fn Session.run(edit self, state: Frozen<State>, command: Command) -> Text {
       "OK events={snapshot.event_count} accounts={snapshot.account_count}"
     }
     :funnel(name, definition) => @run_funnel(state, name, definition)
+    :save(name, selection) => {
+      @check_can_save(name)
+      selected = Frozen.of(@select(selection))
+      @saved[name] = :group(selected)
+      "OK accounts={selected.accounts.size}"
+    }
+    :page(name, offset, limit) => {
+      found = @group_named(name)
+      page = found.page(offset, limit)
+      names = page.accounts.map(account => state.account_name(account))
+      report.of_page(names, found.accounts.size, page.next)
+    }
   }
 }
 
@@ -44,8 +59,33 @@ fn Session.run_funnel(edit self, state: Frozen<State>, name: Name, definition: D
     (Frozen.of(measured), text)
   }) else fail Rejection { code: :down, message: "the funnel was stopped before it finished" }
 
-  @saved[name] = result
+  @saved[name] = :funnel(result)
   reply
+}
+
+fn Session.select(self, selection: Selection) -> Group {
+  match selection {
+    :survivors(funnel, step) => @funnel_with_step(funnel, step).survivors(step)
+    :dropouts(funnel, step) => @funnel_with_step(funnel, step).dropouts(step)
+  }
+}
+
+// ## Looking things up
+
+fn Session.funnel_with_step(self, name: Name, step: Size) -> Frozen<Outcome> {
+  some(:funnel(found)) = @saved.get(name)
+    else fail Rejection { code: :missing, message: "there's no funnel named {name}" }
+  if step > found.step_count {
+    fail bad("{name} has {found.step_count.with_noun("step", "steps")}")
+  }
+
+  found
+}
+
+fn Session.group_named(self, name: Name) -> Frozen<Group> {
+  some(:group(found)) = @saved.get(name)
+    else fail Rejection { code: :missing, message: "there's no group named {name}" }
+  found
 }
 
 fn Session.open_snapshot(self) -> Snapshot {

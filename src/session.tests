@@ -83,3 +83,56 @@ test "a snapshot's answers stay the same until another is opened" {
   expect client.send("SNAPSHOT") == "OK events=15 accounts=6"
   expect client.send(trial.replace("trial", "newer")).ends_with("event=pay reached=0 dropped=3")
 }
+
+test "a step's survivors and dropouts can be saved and listed" {
+  var client = client_with_trials()
+  _ = client.send(trial)
+  (selection, expected) = each(
+    ("SURVIVORS trial 1", "ann bo cy di"),
+    ("DROPOUTS trial 1", "ed"),
+    ("SURVIVORS trial 2", "ann bo cy"),
+    ("DROPOUTS trial 2", "di"),
+    ("SURVIVORS trial 3", "ann"),
+    ("DROPOUTS trial 3", "bo cy"),
+  )
+  expect client.send("SAVE g {selection}") == "OK accounts={expected.words().count()}"
+  expect client.send("PAGE g 0 10").lines()[1..].join(" ") == expected
+}
+
+test "each page says where the next begins" {
+  var client = client_with_trials()
+  _ = client.send(trial)
+  _ = client.send("SAVE g SURVIVORS trial 1")
+  expect client.send("PAGE g 0 3") == "OK lines=3 accounts=4 next=3\nann\nbo\ncy"
+  expect client.send("PAGE g 3 3") == "OK lines=1 accounts=4 next=end\ndi"
+  expect client.send("PAGE g 2 2") == "OK lines=2 accounts=4 next=end\ncy\ndi"
+  expect client.send("PAGE g {each(4, 1 << 56)} 10000") == "OK lines=0 accounts=4 next=end"
+}
+
+test "a funnel's result and its groups stay as they were under a newer snapshot" {
+  var client = client_with_trials()
+  _ = client.send(trial)
+  _ = client.send("SAVE early DROPOUTS trial 3")
+  client.load(["cy 60 pay"])
+  _ = client.send("SNAPSHOT")
+  _ = client.send("SAVE late DROPOUTS trial 3")
+  expect client.send("PAGE {each("early", "late")} 0 9") == "OK lines=2 accounts=2 next=end\nbo\ncy"
+}
+
+test "a command that names the wrong thing is told why" {
+  var client = client_with_trials()
+  _ = client.send(trial)
+  _ = client.send("SAVE paid SURVIVORS trial 3")
+  (request, expected) = each(
+    ("SAVE paid DROPOUTS trial 1", "ERR exists the name paid is in use"),
+    ("SAVE g DROPOUTS paid 1", "ERR missing there's no funnel named paid"),
+    ("SAVE g DROPOUTS trial 0", "ERR bad a step is a number from 1"),
+    ("SAVE g SURVIVORS trial 4", "ERR bad trial has 3 steps"),
+    ("PAGE trial 0 1", "ERR missing there's no group named trial"),
+    ("PAGE paid -1 1", "ERR bad an offset is a number from 0"),
+    ("PAGE paid 0 0", "ERR bad a page has 1 to 10000 accounts"),
+    ("PAGE paid 0 10001", "ERR bad a page has 1 to 10000 accounts"),
+  )
+  expect client.send(request) == expected
+  expect client.send("PAGE paid 0 9") == "OK lines=1 accounts=1 next=end\nann"
+}

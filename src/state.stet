@@ -10,8 +10,14 @@ import ./rejection { Rejection }
 // are next to each other, in order of time and then in the order that they were loaded.
 type EventKey = (AccountId, Moment, Size)
 
+data AccountIndexes { id: store.Index<AccountId> }
+
+AccountIndexes is store.Indexes<Text, AccountId> {
+  fn add_keys(edit self, _name: Text, id: AccountId) { @id.add_unique(id) }
+}
+
 pub type State {
-  accounts: store.Table<Text, AccountId> = store.Table(),
+  accounts: store.Table<Text, AccountId, store.InMemory, AccountIndexes> = store.Table(),
   kinds: store.Table<Text, Kind> = store.Table(),
   events: store.Table<EventKey, Kind> = store.Table(),
   batches: store.Table<Text, Fingerprint> = store.Table(),
@@ -79,6 +85,11 @@ pub data Snapshot { event_count: Size, account_count: Size }
 
 pub fn State.snapshot(self) -> Snapshot {
   Snapshot { event_count: @events.size(), account_count: @accounts.size() }
+}
+
+pub fn State.account_name(self, account: AccountId) -> Text {
+  (name, _) = @accounts.find(it => it.id, account) else panic("accounts are never removed")
+  name
 }
 
 pub fn State.kind_of(self, name: Str) -> Kind? { @kinds.get(name) }
