@@ -15,6 +15,29 @@ pub fn everyone(account_count: u32) -> Group {
   Group { accounts: List.filled_by(account_count, i => u32(i)) }
 }
 
+pub fn Group.intersect(self, other: Group) -> Group {
+  claim every account: AccountId {
+    result.accounts.has(account) == (@accounts.has(account) and other.accounts.has(account))
+  }
+
+  var both = List<AccountId>(), theirs: Size = 0
+  for at, account in @accounts {
+    invariant every id: AccountId {
+      both.has(id) == (@accounts[..at].has(id) and other.accounts.has(id))
+    }
+
+    invariant theirs <= other.accounts.size
+    invariant if at < @accounts.size {
+      every passed in other.accounts[..theirs] { passed < @accounts[at] }
+    }
+
+    while theirs < other.accounts.size and other.accounts[theirs] < account { theirs += 1 }
+    if other.accounts.get(theirs) == account { both.push(account) }
+  }
+
+  Group { accounts: both }
+}
+
 // `next` is the offset of the following page, unless this is the last.
 pub data Page { accounts: List<AccountId>, next: Size? }
 
@@ -36,3 +59,8 @@ pub fn Group.page(self, offset: Size, limit: Size) -> Page {
 
 expect everyone(0).accounts == []
 expect everyone(3).accounts == [0, 1, 2]
+
+expect Group { accounts: [1, 3, 4, 9] }.intersect(Group { accounts: [0, 3, 4, 5] }).accounts
+  == [3, 4]
+
+expect everyone(3).intersect(everyone(0)).accounts == []

@@ -17,12 +17,15 @@ pub type Request =
 // These work on the client's own session.
 pub type Command =
   | snapshot
-  | funnel(name: Name, definition: Definition)
+  | funnel(name: Name, among: Name?, definition: Definition)
   | save(name: Name, selection: Selection)
   | page(group: Name, offset: Size, limit: Size)
 
 // The accounts that go into a new group.
-pub type Selection = survivors(funnel: Name, step: Size) | dropouts(funnel: Name, step: Size)
+pub type Selection =
+  | survivors(funnel: Name, step: Size)
+  | dropouts(funnel: Name, step: Size)
+  | intersection(first: Name, second: Name)
 
 pub fn parse_request(line: [u8]) -> Request {
   words = line.utf8()?.words().list() else []
@@ -37,12 +40,17 @@ fn parse_command(words: [Str]) -> Command {
   match words {
     ["SNAPSHOT"] => :snapshot
     ["FUNNEL", name, "WITHIN", limit, "STEPS", ..] => {
-      :funnel(parse_name(name), definition.parse(limit, words[5..]))
+      :funnel(parse_name(name), none, definition.parse(limit, words[5..]))
+    }
+    ["FUNNEL", name, "AMONG", group, "WITHIN", limit, "STEPS", ..] => {
+      :funnel(parse_name(name), parse_name(group), definition.parse(limit, words[7..]))
     }
     ["SAVE", name, "SURVIVORS", funnel, step] =>
       :save(parse_name(name), :survivors(parse_name(funnel), parse_step(step)))
     ["SAVE", name, "DROPOUTS", funnel, step] =>
       :save(parse_name(name), :dropouts(parse_name(funnel), parse_step(step)))
+    ["SAVE", name, "INTERSECT", first, second] =>
+      :save(parse_name(name), :intersection(parse_name(first), parse_name(second)))
     ["PAGE", group, offset, limit] => :page(
       parse_name(group),
       parse_number(offset, 0, Size.largest()) else fail bad("an offset is a number from 0"),
@@ -55,8 +63,8 @@ fn parse_command(words: [Str]) -> Command {
 
 const usages: List<Text> = [
   "SNAPSHOT",
-  "FUNNEL NAME WITHIN LIMIT STEPS STEP...",
-  "SAVE NAME SURVIVORS|DROPOUTS FUNNEL STEP",
+  "FUNNEL NAME [AMONG GROUP] WITHIN LIMIT STEPS STEP...",
+  "SAVE NAME SURVIVORS|DROPOUTS FUNNEL STEP, or SAVE NAME INTERSECT GROUP GROUP",
   "PAGE GROUP OFFSET LIMIT",
   "QUIT",
 ]

@@ -28,7 +28,7 @@ pub fn Session.run(edit self, state: Frozen<State>, command: Command) -> Text {
       @snapshot = snapshot
       "OK events={snapshot.event_count} accounts={snapshot.account_count}"
     }
-    :funnel(name, definition) => @run_funnel(state, name, definition)
+    :funnel(name, among, definition) => @run_funnel(state, name, among, definition)
     :save(name, selection) => {
       @check_can_save(name)
       selected = Frozen.of(@select(selection))
@@ -44,10 +44,19 @@ pub fn Session.run(edit self, state: Frozen<State>, command: Command) -> Text {
   }
 }
 
-fn Session.run_funnel(edit self, state: Frozen<State>, name: Name, definition: Definition) -> Text {
+fn Session.run_funnel(
+  edit self,
+  state: Frozen<State>,
+  name: Name,
+  group_name: Name?,
+  definition: Definition,
+) -> Text {
   snapshot = @open_snapshot()
   @check_can_save(name)
-  among = group.everyone(u32(snapshot.account_count))
+  among = match group_name {
+    some(chosen) => @group_named(chosen)
+    none => Frozen.of(group.everyone(u32(snapshot.account_count)))
+  }
 
   // This can take seconds, so other sessions are served in the meantime.
   (result, reply) = cores.compute(() => {
@@ -67,6 +76,7 @@ fn Session.select(self, selection: Selection) -> Group {
   match selection {
     :survivors(funnel, step) => @funnel_with_step(funnel, step).survivors(step)
     :dropouts(funnel, step) => @funnel_with_step(funnel, step).dropouts(step)
+    :intersection(first, second) => @group_named(first).intersect(@group_named(second))
   }
 }
 

@@ -119,6 +119,33 @@ test "a funnel's result and its groups stay as they were under a newer snapshot"
   expect client.send("PAGE {each("early", "late")} 0 9") == "OK lines=2 accounts=2 next=end\nbo\ncy"
 }
 
+test "the groups of two funnels can be intersected" {
+  var client = client_with_trials()
+  _ = client.send(trial)
+  _ = client.send("FUNNEL invites WITHIN 1h STEPS signup invite")
+  _ = client.send("SAVE unpaid DROPOUTS trial 3")
+  _ = client.send("SAVE inviters SURVIVORS invites 2")
+  expect client.send("SAVE both INTERSECT unpaid inviters") == "OK accounts=1"
+  expect client.send("PAGE both 0 9") == "OK lines=1 accounts=1 next=end\ncy"
+}
+
+test "a group fed into a funnel brings its whole history, from the snapshot that's open now" {
+  var client = client_with_trials()
+  _ = client.send(trial)
+  _ = client.send("SAVE unpaid DROPOUTS trial 3")
+  client.load(["cy 90 return", "ann 90 return"])
+  expect client.send("FUNNEL before AMONG unpaid WITHIN 1d STEPS signup return") == """
+    OK lines=2 accounts=2
+    step=1 event=signup reached=2 dropped=0
+    step=2 event=return reached=0 dropped=2
+    """
+
+  _ = client.send("SNAPSHOT")
+  _ = client.send("FUNNEL after AMONG unpaid WITHIN 1d STEPS signup return")
+  _ = client.send("SAVE back SURVIVORS after 2")
+  expect client.send("PAGE back 0 9") == "OK lines=1 accounts=1 next=end\ncy"
+}
+
 test "a command that names the wrong thing is told why" {
   var client = client_with_trials()
   _ = client.send(trial)
@@ -128,6 +155,8 @@ test "a command that names the wrong thing is told why" {
     ("SAVE g DROPOUTS paid 1", "ERR missing there's no funnel named paid"),
     ("SAVE g DROPOUTS trial 0", "ERR bad a step is a number from 1"),
     ("SAVE g SURVIVORS trial 4", "ERR bad trial has 3 steps"),
+    ("SAVE g INTERSECT paid trial", "ERR missing there's no group named trial"),
+    ("FUNNEL f AMONG piad WITHIN 1h STEPS pay", "ERR missing there's no group named piad"),
     ("PAGE trial 0 1", "ERR missing there's no group named trial"),
     ("PAGE paid -1 1", "ERR bad an offset is a number from 0"),
     ("PAGE paid 0 0", "ERR bad a page has 1 to 10000 accounts"),
