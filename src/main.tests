@@ -70,6 +70,43 @@ test "a session outlasts a typing mistake and a coffee break, and ends at QUIT" 
   })
 }
 
+test "a session's names are its own, and end with its connection" {
+  with_server(() => {
+    for client in ["first", "second"] {
+      _ = send(client, "SNAPSHOT")
+      expect send(client, "FUNNEL f WITHIN 1h STEPS signup").starts_with("OK")
+    }
+
+    expect send("first", "SAVE g SURVIVORS f 1") == "OK accounts=0"
+    expect send("second", "PAGE g 0 1") == "ERR missing there's no group named g"
+    close("first")
+    expect send("first", "LIST") == "OK lines=0 room=100"
+  })
+}
+
+test "while batches arrive, a snapshot has only whole ones, and its answers don't change" {
+  with_server(() => simulate(only: [], () => {
+    (_, opened) = tasks.all(
+      () => tasks.map_index(
+        2,
+        i => send(
+          "loader{i}",
+          "LOAD b{i} 2\nu{i} 2027-01-01T09:00:00Z signup\nu{i} 2027-01-01T09:01:00Z pay",
+        ),
+      ),
+      () => send("analyst", "SNAPSHOT\nFUNNEL during WITHIN 1h STEPS signup pay")
+        .lines()
+        .map(line => "{line}"),
+    )
+
+    seen = [0, 1, 2].first_where(n => opened[0] == "OK events={2 * n} accounts={n}")
+      else panic("part of a batch was seen")
+    expect opened[3].starts_with("step=2 event=pay reached={seen} dropped=0")
+    expect send("analyst", "FUNNEL after WITHIN 1h STEPS signup pay") == opened[1..].join("\n")
+    expect send("analyst", "SNAPSHOT") == "OK events=4 accounts=2"
+  }))
+}
+
 test "a batch that's cut off loads nothing" {
   with_server(() => {
     expect send("loader", "LOAD b 2\n{signup}") == ""

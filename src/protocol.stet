@@ -20,6 +20,8 @@ pub type Command =
   | funnel(name: Name, among: Name?, definition: Definition)
   | save(name: Name, selection: Selection)
   | page(group: Name, offset: Size, limit: Size)
+  | list
+  | forget(name: Name)
 
 // The accounts that go into a new group.
 pub type Selection =
@@ -57,6 +59,8 @@ fn parse_command(words: [Str]) -> Command {
       parse_number(limit, 1, max_page_size)
         else fail bad("a page has 1 to {max_page_size} accounts"),
     )
+    ["LIST"] => :list
+    ["FORGET", name] => :forget(parse_name(name))
     else => fail explain_usage(words.first() else "")
   }
 }
@@ -66,6 +70,8 @@ const usages: List<Text> = [
   "FUNNEL NAME [AMONG GROUP] WITHIN LIMIT STEPS STEP...",
   "SAVE NAME SURVIVORS|DROPOUTS FUNNEL STEP, or SAVE NAME INTERSECT GROUP GROUP",
   "PAGE GROUP OFFSET LIMIT",
+  "LIST",
+  "FORGET NAME",
   "QUIT",
 ]
 

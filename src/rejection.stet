@@ -5,7 +5,7 @@ pub type Code =
   | bad      // An argument or an event is malformed or out of range.
   | missing  // There's no snapshot, or nothing that has the name.
   | exists   // The name is taken.
-  | full     // There's no room on the server.
+  | full     // There's no room on the server, or in the session.
   | unsure   // The disk failed, and the batch may or may not have been saved.
   | down     // The server couldn't do it just now, and nothing has changed.
 

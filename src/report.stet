@@ -5,7 +5,7 @@ import ./outcome { Outcome }
 import ./timing { Timings }
 
 // The first line says how many follow it.
-fn listing(summary: Str, lines: [Text]) -> Text {
+pub fn listing(summary: Str, lines: [Text]) -> Text {
   var reply = "OK lines={lines.size} {summary}"
   for line in lines { reply.add("\n{line}") }
   reply

@@ -10,8 +10,17 @@ import ./report
 import ./state { Snapshot, State }
 import ./timing { Timings }
 
+const max_saved = 100
+
 // Nothing that's saved ever changes, even when a newer snapshot is opened.
 type Saved = funnel(Frozen<Outcome>) | group(Frozen<Group>)
+
+fn Saved.describe(self) -> Text {
+  match self {
+    :funnel(found) => "kind=funnel accounts={found.progress.size} steps={found.step_count}"
+    :group(found) => "kind=group accounts={found.accounts.size}"
+  }
+}
 
 pub type Session { snapshot: Snapshot? = none, saved: Map<Text, Saved> = Map() }
 
@@ -40,6 +49,18 @@ pub fn Session.run(edit self, state: Frozen<State>, command: Command) -> Text {
       page = found.page(offset, limit)
       names = page.accounts.map(account => state.account_name(account))
       report.of_page(names, found.accounts.size, page.next)
+    }
+    :list => {
+      lines = @saved.map((name, saved) => "name={name} {saved.describe()}")
+      report.listing("room={max_saved - @saved.size}", lines)
+    }
+    :forget(name) => {
+      if not @saved.has(name) {
+        fail Rejection { code: :missing, message: "nothing is named {name}" }
+      }
+
+      @saved.retain((other, _) => other != name)
+      "OK"
     }
   }
 }
@@ -105,5 +126,9 @@ fn Session.open_snapshot(self) -> Snapshot {
 fn Session.check_can_save(self, name: Name) {
   if @saved.has(name) {
     fail Rejection { code: :exists, message: "the name {name} is in use" }
+  }
+
+  if @saved.size >= max_saved {
+    fail Rejection { code: :full, message: "a session holds {max_saved} names, so FORGET one" }
   }
 }

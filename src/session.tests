@@ -165,3 +165,33 @@ test "a command that names the wrong thing is told why" {
   expect client.send(request) == expected
   expect client.send("PAGE paid 0 9") == "OK lines=1 accounts=1 next=end\nann"
 }
+
+test "a name can be forgotten and used again, and what was made from it stays" {
+  var client = client_with_trials()
+  _ = client.send(trial)
+  _ = client.send("SAVE unpaid DROPOUTS trial 3")
+  _ = client.send("SAVE paid SURVIVORS trial 3")
+  expect client.send("FORGET trial") == "OK"
+  expect client.send("FORGET trial") == "ERR missing nothing is named trial"
+
+  _ = client.send("FUNNEL trial AMONG unpaid WITHIN 1h STEPS pay")
+  expect client.send("LIST") == """
+    OK lines=3 room=97
+    name=unpaid kind=group accounts=2
+    name=paid kind=group accounts=1
+    name=trial kind=funnel accounts=2 steps=1
+    """
+}
+
+test "a session holds 100 names" {
+  var client = client_with_trials()
+  _ = client.send(trial)
+  for i in 1..100 {
+    expect client.send("SAVE g{i} SURVIVORS trial 3") == "OK accounts=1"
+  }
+
+  one_more = each("SAVE last SURVIVORS trial 3", "FUNNEL last WITHIN 1h STEPS pay")
+  expect client.send(one_more) == "ERR full a session holds 100 names, so FORGET one"
+  expect client.send("FORGET g1") == "OK"
+  expect client.send(one_more).starts_with("OK")
+}
