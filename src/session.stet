@@ -1,5 +1,7 @@
 // What one connection has open, and the commands that work on it.
 import cores
+import tasks
+import server/config
 import ./definition { Definition }
 import ./events { Name }
 import ./group { Group }
@@ -40,7 +42,7 @@ pub fn Session.run(edit self, state: Frozen<State>, command: Command) -> Text {
     :funnel(name, among, definition) => @run_funnel(state, name, among, definition)
     :save(name, selection) => {
       @check_can_save(name)
-      selected = Frozen.of(@select(selection))
+      selected = compute(() => Frozen.of(@select(selection)))
       @saved[name] = :group(selected)
       "OK accounts={selected.accounts.size}"
     }
@@ -74,20 +76,19 @@ fn Session.run_funnel(
 ) -> Text {
   snapshot = @open_snapshot()
   @check_can_save(name)
-  among = match group_name {
-    some(chosen) => @group_named(chosen)
-    none => Frozen.of(group.everyone(u32(snapshot.account_count)))
-  }
+  (result, reply) = compute(() => {
+    among = match group_name {
+      some(chosen) => @group_named(chosen)
+      none => Frozen.of(group.everyone(u32(snapshot.account_count)))
+    }
 
-  // This can take seconds, so other sessions are served in the meantime.
-  (result, reply) = cores.compute(() => {
     funnel = definition.resolve(event_name => state.kind_of(event_name))
     var timings = Timings()
     measured =
       outcome.measure(funnel, among, edit timings, account => state.history(snapshot, account))
     text = report.of_funnel(definition, measured, timings)
     (Frozen.of(measured), text)
-  }) else fail Rejection { code: :down, message: "the funnel was stopped before it finished" }
+  })
 
   @saved[name] = :funnel(result)
   reply
@@ -99,6 +100,23 @@ fn Session.select(self, selection: Selection) -> Group {
     :dropouts(funnel, step) => @funnel_with_step(funnel, step).dropouts(step)
     :intersection(first, second) => @group_named(first).intersect(@group_named(second))
   }
+}
+
+const no_memory: Rejection = Rejection { code: :full, message: "the server is short of memory" }
+
+// Runs work that grows with the number of accounts. Other sessions are served in the meantime, and
+// if memory runs out, it's the work that ends and not the session.
+fn compute<T: Copy + Owned>(work: pure fn() -> T fails Rejection allowing tasks.Pauses) -> T {
+  stopped = Rejection { code: :down, message: "the server is stopping" }
+  result = tasks.isolated(() => cores.compute(work)) catch tasks.StopReport(stop) {
+    match stop.reason {
+      :memory => fail no_memory
+      :canceled | :shutdown => fail stopped
+      :panic | :cpu => panic("a computation was stopped: {stop}")
+    }
+  }
+
+  result else fail stopped
 }
 
 // ## Looking things up
@@ -131,4 +149,6 @@ fn Session.check_can_save(self, name: Name) {
   if @saved.size >= max_saved {
     fail Rejection { code: :full, message: "a session holds {max_saved} names, so FORGET one" }
   }
+
+  if not config.has_memory_for_growth() { fail no_memory }
 }

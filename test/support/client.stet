@@ -1,0 +1,56 @@
+// What the scripts share. Each runs in an empty folder, with the built program's path in PROGRAM
+// and a free port in PORT.
+import exec
+import net
+import settings
+import server/listener
+
+fn server_port() -> net.Port { settings.port("PORT") else panic("PORT isn't set") }
+
+// Starts the server, runs `scenario`, and checks that the server then stops cleanly.
+pub fn with_server<E>(memory_limit: Literal, scenario: fn() fails E) {
+  program = Env.get("PROGRAM") else panic("PROGRAM isn't set")
+  start = exec.Start {
+    output: :pipe,
+    error: :inherit,
+    settings: [exec.EnvVar { name: "STET_MEMORY", value: "{memory_limit}" }],
+  }
+
+  :started(server) = exec.start(exec.any_program(program, ["--port", "{server_port()}"]), start)
+    else panic("the server didn't start")
+  if Exec.stream(server, :output)?.next() is none { panic("the server didn't start") }
+
+  scenario()
+  if exec.stop(server, :term, 30s) is not :exited(0) { panic("the server didn't stop cleanly") }
+}
+
+pub type Client { socket: net.Conn, connection: listener.Connection }
+
+pub fn connect() -> Client {
+  socket = net.connect("127.0.0.1", server_port())
+  connection = listener.wrap_outgoing(socket.id(), 120s)
+  Client { socket, connection }
+}
+
+// Returns the lines of the reply.
+pub fn Client.send(edit self, request: Str) -> List<Text> {
+  @connection.send("{request}\n")
+  var lines: List<Text> = [@read_line()]
+  if lines[0].strip_prefix("OK lines=") is some(rest) {
+    count = rest.cut(' ').0.to_int() else panic("a listing says how long it is")
+    for _ in 0..count { lines.push(@read_line()) }
+  }
+
+  lines
+}
+
+fn Client.read_line(edit self) -> Text { @connection.read_line(10_000).utf8_lossy() }
+
+pub fn Client.load(edit self, name: Str, events: [Text]) {
+  reply = @send("LOAD {name} {events.size}\n{events.join("\n")}")
+  check_equal(reply[0], "OK loaded={events.size}")
+}
+
+pub fn check_equal(found: Str, expected: Str) {
+  if found != expected { panic("expected {expected}, but found {found}") }
+}
