@@ -49,7 +49,7 @@ test "the first bad event in a batch is named, and the lines after it aren't tak
 test "a line that leaves the server unsure what comes next closes the connection" {
   (line, expected) = each(
     ("HELLO", "ERR unknown that isn't a command\n"),
-    ("LOAD b many", "ERR bad expected LOAD BATCH COUNT, with a count from 1 to 10000\n"),
+    ("LOAD b many", "ERR bad expected LOAD BATCH COUNT, with a count from 1 to 2500\n"),
     ("x".repeat(8_193), "ERR bad a line can have at most 8192 bytes\n"),
   )
   with_server(() => {

@@ -5,8 +5,10 @@ import ./events { Event, Name, parse_event_name, parse_name }
 import ./rejection { bad, Rejection }
 
 pub const max_line_size = 8_192
-pub const max_batch_size = 10_000
-const max_page_size = 10_000
+
+// An event adds up to three rows, and other loads wait for them all.
+pub const max_batch_size = 2_500
+const max_page_size = 2_500
 
 pub type Request =
   | load(batch: Name, count: Size)  // That many lines follow, each with an event.

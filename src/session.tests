@@ -106,7 +106,7 @@ test "each page says where the next begins" {
   expect client.send("PAGE g 0 3") == "OK lines=3 accounts=4 next=3\nann\nbo\ncy"
   expect client.send("PAGE g 3 3") == "OK lines=1 accounts=4 next=end\ndi"
   expect client.send("PAGE g 2 2") == "OK lines=2 accounts=4 next=end\ncy\ndi"
-  expect client.send("PAGE g {each(4, 1 << 56)} 10000") == "OK lines=0 accounts=4 next=end"
+  expect client.send("PAGE g {each(4, 1 << 56)} 2500") == "OK lines=0 accounts=4 next=end"
 }
 
 test "a funnel's result and its groups stay as they were under a newer snapshot" {
@@ -159,8 +159,8 @@ test "a command that names the wrong thing is told why" {
     ("FUNNEL f AMONG piad WITHIN 1h STEPS pay", "ERR missing there's no group named piad"),
     ("PAGE trial 0 1", "ERR missing there's no group named trial"),
     ("PAGE paid -1 1", "ERR bad an offset is a number from 0"),
-    ("PAGE paid 0 0", "ERR bad a page has 1 to 10000 accounts"),
-    ("PAGE paid 0 10001", "ERR bad a page has 1 to 10000 accounts"),
+    ("PAGE paid 0 0", "ERR bad a page has 1 to 2500 accounts"),
+    ("PAGE paid 0 2501", "ERR bad a page has 1 to 2500 accounts"),
   )
   expect client.send(request) == expected
   expect client.send("PAGE paid 0 9") == "OK lines=1 accounts=1 next=end\nann"

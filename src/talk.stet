@@ -14,7 +14,7 @@ pub const options: listener.Options = listener.Options {
   request_read_timeout: 60s,
   shutdown_timeout: 4s,
   files_per_connection: 0,
-  memory_per_connection: 1 << 20,
+  memory_per_connection: 2 << 20,
 }
 
 pub fn handle_connection(edit connection: listener.Connection) {
