@@ -1,0 +1,173 @@
+// Compares whole sessions with a slow model, which shares no code with the server.
+import random
+import time
+import ./protocol
+import ./session { Session }
+import ./state { State }
+
+data ModelEvent { account: Text, second: Int, name: Text }
+
+// Unlike in the server, a step holds the events that are forbidden before it.
+data ModelStep { forbidden: List<Text>, names: List<Text> }
+
+// Adds every attempt that begins with `taken`, which are positions in the history.
+fn add_attempts(
+  edit found: List<List<Int>>,
+  history: [ModelEvent],
+  steps: [ModelStep],
+  limit: Int,
+  taken: [Int],
+) {
+  found.push(taken)
+  step = steps.get(taken.size) else return
+  for at in (taken.last() else -1) + 1..history.size {
+    if taken.first() is some(start) and history[at].second > history[start].second + limit {
+      return
+    }
+
+    if step.names.has(history[at].name) {
+      add_attempts(edit found, history, steps, limit, taken + [at])
+    }
+
+    if step.forbidden.has(history[at].name) { return }
+  }
+}
+
+// Returns the times of the steps that count for the account.
+fn step_times(events: [ModelEvent], account: Str, steps: [ModelStep], limit: Int) -> List<Int> {
+  history = events.filter(it => it.account == account).sorted_by(it => it.second)
+  var found = List<List<Int>>()
+  add_attempts(edit found, history, steps, limit, [])
+  best = found.min_by(it => (-it.size, it.last() else 0, -(it.first() else 0), copy it))
+    else panic("the empty attempt is always there")
+  best.map(at => history[at].second)
+}
+
+fn figures(seconds: [Int]) -> Text {
+  [0, 50, 90, 100]
+    .map(percent => {
+      enough =
+        seconds.filter(limit => 100 * seconds.count(it => it <= limit) >= percent * seconds.size)
+      time.format_duration(1s * (enough.min() else panic("the longest is always enough")))
+    })
+    .join("/")
+}
+
+fn expected_report(steps: [ModelStep], times: [List<Int>]) -> Text {
+  var report = "OK lines={steps.size} accounts={times.size}"
+  for i, step in steps {
+    reached = times.filter(it => it.size > i)
+    report.add("\nstep={i + 1} event={step.names.join("|")} reached={reached.size}")
+    report.add(" dropped={times.count(it => it.size >= i) - reached.size}")
+    if i == 0 or reached.is_empty() { continue }
+    report.add(" from_previous={figures(reached.map(it => it[i] - it[i - 1]))}")
+    report.add(" from_start={figures(reached.map(it => it[i] - it[0]))}")
+  }
+
+  report
+}
+
+type Trial {
+  rng: random.Rng,
+  state: State = State(),
+  server: Session = Session(),
+  loaded: List<ModelEvent> = [],
+  snapshot: List<ModelEvent> = [],
+  groups: List<List<Text>> = [],  // The server knows groups[3] as g3.
+}
+
+fn Trial.send(edit self, line: Str) -> Text {
+  :command(command) = protocol.parse_request(line) else panic("it isn't for the session")
+  @server.run(Frozen.of(copy @state), command)
+}
+
+fn Trial.event_name(edit self) -> Text { "e{@rng.below(4)}" }
+
+fn Trial.load(edit self) {
+  var batch = List<ModelEvent>()
+  for _ in 0..=@rng.below(40) {
+    batch.push(ModelEvent {
+      account: "u{@rng.below(14)}",
+      second: @rng.below(12),
+      name: @event_name(),
+    })
+  }
+
+  lines = batch.map(it => "{it.account} {Moment.from_seconds(it.second)} {it.name}")
+  expect @state.load("b{@loaded.size}", lines.map(line => protocol.parse_event(line)))
+  @loaded.append(batch)
+}
+
+fn Trial.everyone(self) -> List<Text> { Set.of(@snapshot.map(it => copy it.account)).keys() }
+
+fn Trial.open_snapshot(edit self) {
+  @snapshot = @loaded
+  expect @send("SNAPSHOT") == "OK events={@snapshot.size} accounts={@everyone().size}"
+}
+
+// Saves a group, and reads it back in pages of a random size.
+fn Trial.save(edit self, selection: Str, expected: [Text]) {
+  name = "g{@groups.size}"
+  expect @send("SAVE {name} {selection}") == "OK accounts={expected.size}"
+  @groups.push(expected)
+
+  var seen = List<Text>(), next: Text = "0"
+  while next != "end" {
+    reply = @send("PAGE {name} {next} {1 + @rng.below(5)}")
+    for account in reply.lines()[1..] { seen.push(account) }
+    next = reply.lines()[0].cut_last('=').1 else panic("a page says what's next")
+  }
+
+  expect seen == expected
+}
+
+fn Trial.run_funnel(edit self) {
+  var steps = List<ModelStep>(), words = ""
+  for i in 0..=@rng.below(4) {
+    var step = ModelStep { forbidden: [], names: [] }
+    for _ in 0..=@rng.below(2) { step.names.push(@event_name()) }
+    if i > 0 and @rng.below(2) == 0 { step.forbidden.push(@event_name()) }
+    for name in step.forbidden { words.add(" !{name}") }
+    words.add(" {step.names.join("|")}")
+    steps.push(step)
+  }
+
+  limit = @rng.below(10)
+  chosen = @rng.below(2 * @groups.size + 1)
+  among: Text = if chosen < @groups.size { "AMONG g{chosen}" } else { "" }
+  accounts = @groups.get(chosen) else @everyone()
+  times = accounts.map(account => step_times(@snapshot, account, steps, limit))
+  expect @send("FUNNEL f {among} WITHIN {limit}s STEPS{words}") == expected_report(steps, times)
+
+  step = 1 + @rng.below(steps.size)
+  var survivors = List<Text>(), dropouts = List<Text>()
+  for i, account in accounts {
+    if times[i].size >= step { survivors.push(account) }
+    if times[i].size == step - 1 { dropouts.push(account) }
+  }
+
+  @save("SURVIVORS f {step}", survivors)
+  @save("DROPOUTS f {step}", dropouts)
+  expect @send("FORGET f") == "OK"
+}
+
+fn Trial.intersect(edit self) {
+  first = @rng.below(@groups.size)
+  second = @rng.below(@groups.size)
+  both = @groups[first].filter(it => @groups[second].has(it))
+  @save("INTERSECT g{first} g{second}", both)
+}
+
+test "a session's replies are the model's" {
+  var trial = Trial { rng: random.new(each(0..100)) }
+  trial.open_snapshot()
+  trial.run_funnel()
+  for _ in 0..40 {
+    match trial.rng.below(6) {
+      0 => trial.load()
+      1 => trial.open_snapshot()
+      2 => trial.intersect()
+      else => trial.run_funnel()
+    }
+  }
+}
