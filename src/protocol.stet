@@ -32,12 +32,10 @@ pub type Selection =
   | intersection(first: Name, second: Name)
 
 pub fn parse_request(line: [u8]) -> Request {
+  // A line that isn't UTF-8 has no words, but events may still follow it.
   words = line.utf8()?.words().list() else []
-  match words {
-    ["LOAD", ..] => parse_load(words[1..]) else :bad_load
-    ["QUIT"] => :quit
-    else => :command(parse_command(words))
-  }
+  if line.words().first() == "LOAD".bytes { return parse_load(words) else :bad_load }
+  if words is ["QUIT"] { :quit } else { :command(parse_command(words)) }
 }
 
 fn parse_command(words: [Str]) -> Command {
@@ -83,8 +81,8 @@ fn explain_usage(verb: Str) -> Rejection {
   bad("expected {usage}")
 }
 
-fn parse_load(arguments: [Str]) -> Request? {
-  [batch, count] = arguments else return none
+fn parse_load(words: [Str]) -> Request? {
+  [_, batch, count] = words else return none
   :load(try Name.of(batch), try parse_number(count, 1, max_batch_size))
 }
 

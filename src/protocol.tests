@@ -2,6 +2,7 @@ test "LOAD names a batch, and says how many events follow" {
   expect parse_request("LOAD b 1") == :load("b", 1)
   expect parse_request(" LOAD b\t2500 ") == :load("b", 2_500)
   expect parse_request("LOAD {"b".repeat(257)} 1") == :bad_load
+  expect parse_request(concat(["LOAD ", [0xff], " 1"])) == :bad_load
   expect parse_request("LOAD b {each("", "0", "-1", "2501", "1 2", "9".repeat(30))}") == :bad_load
 }
 
