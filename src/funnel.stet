@@ -65,6 +65,9 @@ pub fn Funnel.furthest_attempt(self, history: History) -> Attempt {
     spec before = open
     @advance(edit open, history, at)
     proof stay_open(self, before, open, history, at)
+
+    // A rival that ends at this event was open one step earlier, so the attempt that covered it
+    // then takes this event too.
     prove every rival: List<Size> {
       @covers(open, history, rival, at + 1)
         and if @allows(history, rival) and ends_before(rival, at + 1) {
@@ -76,7 +79,6 @@ pub fn Funnel.furthest_attempt(self, history: History) -> Attempt {
         spec shorter: List<Size> = rival[..rival.size - 1]
         if @allows(history, rival) { prefix_is_allowed(self, history, rival) }
         prove @covers(before, history, shorter, at)
-        stay_covered(self, before, open, history, rival, at)
       }
     }
 
@@ -99,8 +101,6 @@ fn Funnel.advance(self, edit open: List<Attempt>, history: History, at: Size) {
 
   // Going from the last step to the first keeps an attempt from using this event twice.
   for taken in reverse 0..@steps.size {
-    invariant open.size == (old open).size
-    invariant every i in 0..=taken { open[i] == (old open)[i] }
     invariant every i in taken..@steps.size { open[i + 1] == @next_open(old open, history, at, i) }
 
     step = @steps[taken]

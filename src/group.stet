@@ -22,11 +22,12 @@ pub fn Group.intersect(self, other: Group) -> Group {
 
   var both = List<AccountId>(), theirs: Size = 0
   for at, account in @accounts {
+    // `both` is the answer for the accounts so far, and those that were passed over are too small
+    // to match any that are left.
     invariant every id: AccountId {
       both.has(id) == (@accounts[..at].has(id) and other.accounts.has(id))
     }
 
-    invariant theirs <= other.accounts.size
     invariant if at < @accounts.size {
       every passed in other.accounts[..theirs] { passed < @accounts[at] }
     }

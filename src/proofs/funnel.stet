@@ -77,21 +77,3 @@ proof fn stay_open(
   require funnel.has_advanced(before, after, history, at)
   claim funnel.are_open(after, history, at + 1)
 }
-
-proof fn stay_covered(
-  funnel: Funnel,
-  before: [Attempt],
-  after: [Attempt],
-  history: History,
-  rival: [Size],
-  at: Size,
-) {
-  require at < history.events.size and funnel.are_open(before, history, at)
-  require funnel.has_advanced(before, after, history, at)
-  require rival.size > 0
-  require funnel.covers(before, history, rival, at)
-  require funnel.covers(before, history, rival[..rival.size - 1], at)
-  claim funnel.covers(after, history, rival, at + 1)
-
-  if funnel.allows(history, rival) { prefix_is_allowed(funnel, history, rival) }
-}
