@@ -14,3 +14,17 @@
 4. A group has exactly the accounts that I asked for, and paging through it shows each of them once.
 5. My snapshot's answers don't change while others load events.
 6. A batch of events is saved whole or not at all. Once it's confirmed it's never lost, and sending it again doesn't count it twice.
+
+## Other rules
+- Times are kept to the microsecond. A day is always 24 hours.
+- Two identical lines are two events, in one batch or in two with different names. Only a batch's name marks a repeat, and names are shared by all clients and never expire.
+- A forbidden event ends an attempt without undoing the steps before it, and the account can go on from a later repeat of the step before the gap. The events that satisfy the two steps aren't themselves between them.
+- Of attempts that got to the furthest step at the same event, the one that began last is timed, with its middle steps at their earliest.
+- A percentile is a time that some account took, so the median of two is the shorter. Step 1, and a step that nobody reached, have no times.
+- Names are compared byte for byte. An event's name can't begin with `!` or contain `|`.
+- A funnel may name an event that nobody has had, which matches and forbids nothing. So a misspelled name isn't an error.
+- A group that's fed into a funnel brings its accounts' whole histories, and not just what came after they dropped out.
+- Funnels and groups share one set of names, and never change once they're saved, even under a newer snapshot.
+- The connection is closed after a malformed `LOAD` line or a line that's too long. It's also closed after a line that isn't a command, unless a snapshot is open.
+- A session ends after an hour of silence, or if a request, such as a whole batch, takes over a minute to arrive.
+- All sessions share the server's memory, so while some hold many large results, others can get `ERR full`.

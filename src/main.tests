@@ -16,6 +16,47 @@ fn send(connection: Str, request: Str) -> Text {
 
 const signup = "ann 2027-01-01T09:00:00Z signup"
 
+test "the README's example" {
+  requests = """
+    LOAD january 10
+    ann 2027-01-01T09:00:00Z signup
+    ann 2027-01-01T09:10:00Z invite
+    ann 2027-01-03T09:00:00Z pay
+    bo 2027-01-01T10:00:00Z signup
+    bo 2027-01-01T10:30:00Z import
+    bo 2027-01-02T10:00:00Z cancel
+    bo 2027-01-04T10:00:00Z pay
+    cy 2027-01-02T08:00:00Z signup
+    cy 2027-01-02T09:00:00Z invite
+    di 2027-01-02T12:00:00Z signup
+    SNAPSHOT
+    FUNNEL trial WITHIN 14d STEPS signup invite|import !cancel pay
+    SAVE unpaid DROPOUTS trial 3
+    FUNNEL invites AMONG unpaid WITHIN 1d STEPS invite
+    SAVE inviters SURVIVORS invites 1
+    SAVE both INTERSECT unpaid inviters
+    PAGE both 0 100
+    QUIT
+    """
+  replies = """
+    OK loaded=10
+    OK events=10 accounts=4
+    OK lines=3 accounts=4
+    step=1 event=signup reached=4 dropped=0
+    step=2 event=invite|import reached=3 dropped=1 from_previous=10m0s/30m0s/1h0m0s/1h0m0s from_start=10m0s/30m0s/1h0m0s/1h0m0s
+    step=3 event=pay reached=1 dropped=2 from_previous=47h50m0s/47h50m0s/47h50m0s/47h50m0s from_start=48h0m0s/48h0m0s/48h0m0s/48h0m0s
+    OK accounts=2
+    OK lines=1 accounts=2
+    step=1 event=invite reached=1 dropped=1
+    OK accounts=1
+    OK accounts=1
+    OK lines=1 accounts=1 next=end
+    cy
+    OK
+    """
+  with_server(() => { expect send("reader", requests) == replies })
+}
+
 test "a confirmed batch is remembered after a power failure" {
   with_server(() => {
     expect send("before", "LOAD b 2\n{signup}\r\n{signup}") == "OK loaded=2"
