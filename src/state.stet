@@ -33,12 +33,54 @@ pub State is saved_state.Stored {
   // This runs after every change, and nothing is saved if a rule is broken.
   fn rules(before: State, after: State, edit tx: saved_state.Tx) {
     events_are_fixed = after.events.all_old_rows(before.events, _ => false)
-    tx.guard_rule("an event is never changed or removed", events_are_fixed)
+    kept_events_are_fixed = tx.keeps_rule("an event is never changed or removed", events_are_fixed)
+    proved require kept_events_are_fixed
 
     numbers_are_fixed = after.accounts.all_old_rows(before.accounts, _ => false)
       and after.kinds.all_old_rows(before.kinds, _ => false)
-    tx.guard_rule("a name keeps its number", numbers_are_fixed)
+    kept_numbers_are_fixed = tx.keeps_rule("a name keeps its number", numbers_are_fixed)
+    proved require kept_numbers_are_fixed
+
+    batches_are_fixed = after.batches.all_old_rows(before.batches, _ => false)
+    kept_batches_are_fixed =
+      tx.keeps_rule("a batch is never forgotten or replaced", batches_are_fixed)
+    proved require kept_batches_are_fixed
+
+    // Otherwise nothing would stop them from being added again.
+    is_named =
+      after.events.size() == before.events.size() or after.batches.size() > before.batches.size()
+    kept_is_named = tx.keeps_rule("events are only added under a new batch's name", is_named)
+    proved require kept_is_named
   }
+}
+
+// Whether every row of `earlier` is still here, as it was.
+spec fn State.keeps(self, earlier: State) -> Bool {
+  keeps_rows(@accounts.contents(), earlier.accounts.contents())
+    and keeps_rows(@kinds.contents(), earlier.kinds.contents())
+    and keeps_rows(@events.contents(), earlier.events.contents())
+    and keeps_rows(@batches.contents(), earlier.batches.contents())
+}
+
+spec fn keeps_rows<K: Key, V: Equal>(rows: SpecMap<K, V>, earlier: SpecMap<K, V>) -> Bool {
+  every key: K {
+    if earlier.get(key) is some(value) { rows.get(key) == some(value) }
+  }
+}
+
+// Whether the event is saved with this number, under its own account, time and name.
+spec fn State.has_event(self, event: Event, number: Int) -> Bool {
+  Size.of(number) is some(last_part)
+    and @accounts.row(event.account) is some(account)
+    and @kinds.row(event.name) is some(kind)
+    and @events.row((account, event.time, last_part)) == kind
+}
+
+// Whether this has the events of `earlier`, then each of the batch's once, and no others.
+spec fn State.has_added(self, earlier: State, batch: [Event]) -> Bool {
+  @keeps(earlier)
+    and @events.size() == earlier.events.size() + batch.size
+    and every i, event in batch { @has_event(event, earlier.events.size() + i) }
 }
 
 // ## Loading
@@ -46,6 +88,16 @@ pub State is saved_state.Stored {
 // Returns false, and adds nothing, if this batch has been loaded before. So a client that didn't
 // get its reply can send the batch again.
 pub fn State.load(edit self, name: Name, batch: [Event]) -> Bool {
+  spec is_new = not (old @batches).has(name)
+  claim if is_new { succeeds and result and @has_added(old self, batch) }
+
+  // A name that's been used adds nothing, and is only confirmed for the same fingerprint.
+  claim if not is_new {
+    identical(self, old self) and if succeeds { not result }
+  }
+
+  claim succeeds == (@batches.row(name) == events.fingerprint(batch))
+
   fingerprint = events.fingerprint(batch)
   if @batches.get(name) is some(earlier) {
     if earlier == fingerprint { return false }
@@ -58,7 +110,11 @@ pub fn State.load(edit self, name: Name, batch: [Event]) -> Bool {
 }
 
 fn State.add_events(edit self, batch: [Event]) {
-  for event in batch {
+  claim @has_added(old self, batch) and identical(@batches, old @batches)
+
+  for at, event in batch {
+    invariant @has_added(old self, batch[..at]) and identical(@batches, old @batches)
+
     account = @accounts.get(event.account) else @add_account(event.account)
     kind = @kinds.get(event.name) else @add_kind(event.name)
     @events.insert((account, event.time, @events.size()), kind)

@@ -1,3 +1,5 @@
+import codec
+
 fn event(account: events.Name, second: Int, name: events.EventName) -> Event {
   Event { account, time: Moment.from_seconds(second), name }
 }
@@ -45,7 +47,7 @@ test "a batch's name can only be used again for the same events" {
 // Returns whether the rules allow this edit, starting from a State that has one event.
 fn is_allowed(make_edit: fn(edit State)) -> Bool {
   var before = State {}
-  before.add_events([event("ann", 0, "signup")])
+  _ = before.load("first", [event("ann", 0, "signup")]) catch _ { panic("the name is free") }
 
   var after = copy before, tx = saved_state.fake_tx("", Moment.epoch())
   make_edit(edit after)
@@ -55,9 +57,28 @@ fn is_allowed(make_edit: fn(edit State)) -> Bool {
 
 test "what's been loaded can be added to, but not changed" {
   key: EventKey = (0, Moment.epoch(), 0)
-  expect is_allowed(state => state.add_events([event("ann", 0, "signup"), event("bo", 0, "pay")]))
+  batch = [event("ann", 0, "signup"), event("bo", 0, "pay")]
+  expect is_allowed(state => {
+    _ = state.load("second", batch) catch _ {}
+  })
+
   expect not is_allowed(state => state.events.put(key, 1))
   expect not is_allowed(state => { _ = state.events.remove(key) })
   expect not is_allowed(state => state.accounts.put("ann", 1))
   expect not is_allowed(state => state.kinds.put("signup", 1))
+}
+
+test "a batch's name can't be dropped, overwritten or left out" {
+  expect not is_allowed(state => state.batches.remove("first"))
+  expect not is_allowed(state => state.batches.put("first", [0; 32]))
+  expect not is_allowed(state => state.add_events([event("ann", 0, "signup")]))
+}
+
+// If it did, a batch that's sent again after an upgrade would be refused. This is from sha256sum.
+test "a batch's saved fingerprint doesn't change between releases" {
+  var state = State {}
+  signup = Event { account: "ann", time: Moment.from_ms(1_500), name: "signup" }
+  expect state.load("first", [signup, event("bo", -1, "pay")])
+  expect state.batches.get("first").map(it => codec.hex(it))
+    == "8c2ff7413e33f5c82521f2694144e6b7088a663e59ef4c68999216ab9922a6eb"
 }

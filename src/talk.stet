@@ -3,11 +3,12 @@ import error
 import net
 import server/listener
 import server/rules
+import server/saved_state
 import ./events { Event, Name }
 import ./protocol { max_batch_size, max_line_size }
 import ./rejection { bad, Rejection }
 import ./session { Session }
-import ./state { database }
+import ./state { database, State }
 
 pub const options: listener.Options = listener.Options {
   idle_timeout: 1h,  // A session ends with its connection, and people stop to think.
@@ -67,6 +68,15 @@ fn read_batch(edit connection: listener.Connection, count: Size) -> List<Event> 
 
 // Returns once the batch is on disk.
 fn load(name: Name, batch: [Event]) -> Text {
+  // The batch is only confirmed once the store has saved the change that loaded it.
+  claim before State.load(_, loaded_name, loaded) { loaded_name == name and loaded == batch }
+  claim if succeeds { State.load returned _ }
+  claim if succeeds {
+    any saved_state.Database<State>.change<Bool>(_, _) returned was_new {
+      result == if was_new { "OK loaded={batch.size}" } else { "OK repeated={batch.size}" }
+    }
+  }
+
   is_new = database.change(
     rules.no_caller(),
     (state, _) => state.load(name, batch),
