@@ -1,4 +1,6 @@
 // The saved events, which all sessions share. They're only ever added to.
+part proofs/state
+
 import server/saved_state
 import server/store
 import ./events { Event, Fingerprint, Name }
@@ -150,12 +152,39 @@ pub fn State.account_name(self, account: AccountId) -> Text {
 
 pub fn State.kind_of(self, name: Str) -> Kind? { @kinds.get(name) }
 
+type EventRow = (EventKey, Kind)
+
+// Whether the event with this key is the account's, and was loaded before the snapshot was opened.
+spec fn Snapshot.shows(self, account: AccountId, key: EventKey) -> Bool {
+  key.0 == account and key.2 < @event_count
+}
+
+// The order of the keys is by time, and then by when the events were loaded.
+spec fn State.rows_of(self, snapshot: Snapshot, account: AccountId) -> [EventRow] {
+  @events.entries().filter(((key, _)) => snapshot.shows(account, key))
+}
+
+spec fn as_occurrences(rows: [EventRow]) -> [Occurrence] {
+  rows.map(((key, kind)) => Occurrence { time: key.1, kind })
+}
+
 pub fn State.history(self, snapshot: Snapshot, account: AccountId) -> History {
+  // It has each of the account's events that the snapshot had, once and in order, and no others.
+  claim result.events == as_occurrences(@rows_of(snapshot, account))
+
   var occurrences = List<Occurrence>()
+  spec var seen: [EventRow] = []
   for row in @events.all().under(account) {
+    invariant occurrences == as_occurrences(seen) and @are_shown(seen, snapshot, account)
+    invariant @are_rest(_rest.rows_left(), seen, snapshot, account)
+
     (_, time, number) = row.key()
-    if number < snapshot.event_count { occurrences.push(Occurrence { time, kind: row.value() }) }
+    if number < snapshot.event_count {
+      occurrences.push(Occurrence { time, kind: row.value() })
+      spec seen += [(row.key(), row.value())]
+    }
   }
 
+  proof only_one_listing(self, seen, snapshot, account)
   History { events: occurrences }
 }
