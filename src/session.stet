@@ -82,7 +82,7 @@ fn Session.run_funnel(
       none => Frozen.of(group.everyone(u32(snapshot.account_count)))
     }
 
-    funnel = definition.resolve(event_name => state.kind_of(event_name))
+    funnel = definition.resolve(event_name => state.kind_of(snapshot, event_name))
     var timings = Timings()
     measured =
       outcome.measure(funnel, among, edit timings, account => state.history(snapshot, account))

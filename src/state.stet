@@ -53,22 +53,63 @@ pub State is saved_state.Stored {
       after.events.size() == before.events.size() or after.batches.size() > before.batches.size()
     kept_is_named = tx.keeps_rule("events are only added under a new batch's name", is_named)
     proved require kept_is_named
+
+    // Snapshots rely on these, which are proved and never run. Only a test skips the proof.
+    if not tx.skips_proof {
+      proved require after.extends(before)
+      proved require if before.is_valid() { after.is_valid() }
+    }
   }
 }
 
-// Whether every row of `earlier` is still here, as it was.
-spec fn State.keeps(self, earlier: State) -> Bool {
-  keeps_rows(@accounts.contents(), earlier.accounts.contents())
-    and keeps_rows(@kinds.contents(), earlier.kinds.contents())
-    and keeps_rows(@events.contents(), earlier.events.contents())
-    and keeps_rows(@batches.contents(), earlier.batches.contents())
-}
+// ## Numbering
 
-spec fn keeps_rows<K: Key, V: Equal>(rows: SpecMap<K, V>, earlier: SpecMap<K, V>) -> Bool {
-  every key: K {
-    if earlier.get(key) is some(value) { rows.get(key) == some(value) }
+// Whether each name has a number of its own, and each event has only numbers that are in use.
+pub spec fn State.is_valid(self) -> Bool {
+  is_numbering(@accounts.contents()) and is_numbering(@kinds.contents()) and every key: EventKey {
+    if @events.row(key) is some(kind) {
+      key.0 < @accounts.size() and key.2 < @events.size() and kind < @kinds.size()
+    }
   }
 }
+
+spec fn is_numbering(numbers: SpecMap<Text, u32>) -> Bool {
+  every name: Text {
+    if numbers.get(name) is some(number) {
+      number < numbers.size() and every other: Text {
+        if numbers.get(other) == number { other == name }
+      }
+    }
+  }
+}
+
+pub proof fn new_state_is_valid() { claim State {}.is_valid() }
+
+// Whether all that `earlier` had is here as it was, and whatever is new is numbered after it.
+pub spec fn State.extends(self, earlier: State) -> Bool {
+  continues_numbering(@accounts.contents(), earlier.accounts.contents())
+    and continues_numbering(@kinds.contents(), earlier.kinds.contents())
+    and @events.size() >= earlier.events.size()
+    and every key: EventKey {
+      @events.row(key) == earlier.events.row(key)
+        or (earlier.events.row(key) is none and key.2 >= earlier.events.size())
+    }
+}
+
+spec fn continues_numbering(numbers: SpecMap<Text, u32>, earlier: SpecMap<Text, u32>) -> Bool {
+  numbers.size() >= earlier.size() and every name: Text {
+    numbers.get(name) == earlier.get(name)
+      or (not earlier.has(name) and numbers.get(name) is some(number) and number >= earlier.size())
+  }
+}
+
+// What's proved of each change therefore holds across any number of them, or none.
+pub proof fn changes_add_up(first: State, second: State, third: State) {
+  claim first.extends(first)
+  claim if second.extends(first) and third.extends(second) { third.extends(first) }
+}
+
+// ## Loading
 
 // Whether the event is saved with this number, under its own account, time and name.
 spec fn State.has_event(self, event: Event, number: Int) -> Bool {
@@ -80,12 +121,16 @@ spec fn State.has_event(self, event: Event, number: Int) -> Bool {
 
 // Whether this has the events of `earlier`, then each of the batch's once, and no others.
 spec fn State.has_added(self, earlier: State, batch: [Event]) -> Bool {
-  @keeps(earlier)
+  @extends(earlier)
+    and if earlier.is_valid() { @is_valid() }
     and @events.size() == earlier.events.size() + batch.size
     and every i, event in batch { @has_event(event, earlier.events.size() + i) }
+    and every name: Text {
+      if @accounts.has(name) {
+        earlier.accounts.has(name) or batch.any(it => it.account == name)
+      }
+    }
 }
-
-// ## Loading
 
 // Returns false, and adds nothing, if this batch has been loaded before. So a client that didn't
 // get its reply can send the batch again.
@@ -137,20 +182,42 @@ fn State.add_kind(edit self, name: Str) -> Kind {
 
 // ## Reading
 
-// Events and accounts are numbered as they're loaded and never change, so two counts are enough to
-// say which ones there were. An open snapshot holds no copy of them.
-pub data Snapshot { event_count: Size, account_count: Size }
+// Events, accounts and kinds are numbered as they're loaded and never change, so their counts are
+// enough to say which ones there were. An open snapshot holds no copy of them.
+pub data Snapshot { event_count: Size, account_count: Size, kind_count: Size }
 
 pub fn State.snapshot(self) -> Snapshot {
-  Snapshot { event_count: @events.size(), account_count: @accounts.size() }
+  // It has all of the accounts, and shows every event under its account and its name.
+  claim result.account_count == @accounts.size() and result.event_count == @events.size()
+  claim if @is_valid() {
+    every key: EventKey {
+      if @events.has(key) { key.0 < result.account_count and result.shows(key.0, key) }
+    }
+  }
+
+  claim if @is_valid() {
+    every name: Text { @kind_of(result, name) == @kinds.row(name) }
+  }
+
+  Snapshot {
+    event_count: @events.size(),
+    account_count: @accounts.size(),
+    kind_count: @kinds.size(),
+  }
 }
 
 pub fn State.account_name(self, account: AccountId) -> Text {
+  claim @accounts.row(result) == account
+
   (name, _) = @accounts.find(it => it.id, account) else panic("accounts are never removed")
   name
 }
 
-pub fn State.kind_of(self, name: Str) -> Kind? { @kinds.get(name) }
+// Returns none if no event in the snapshot has this name.
+pub fn State.kind_of(self, snapshot: Snapshot, name: Str) -> Kind? {
+  kind = try @kinds.get(name)
+  if kind < snapshot.kind_count { kind } else { none }
+}
 
 type EventRow = (EventKey, Kind)
 
@@ -187,4 +254,25 @@ pub fn State.history(self, snapshot: Snapshot, account: AccountId) -> History {
 
   proof only_one_listing(self, seen, snapshot, account)
   History { events: occurrences }
+}
+
+// Whatever has been loaded since a snapshot was opened, it's read as it was then.
+pub proof fn snapshot_is_fixed(then: State, now: State) {
+  require now.extends(then)
+
+  spec snapshot = then.snapshot()
+  claim every account: AccountId {
+    now.history(snapshot, account) == then.history(snapshot, account)
+  } by {
+    same_rows(then, now, snapshot, account)
+  }
+
+  claim every name: Text { now.kind_of(snapshot, name) == then.kind_of(snapshot, name) }
+  claim if now.is_valid() {
+    every account: AccountId {
+      if then.account_name(account) returns name and now.account_name(account) returns later {
+        later == name
+      }
+    }
+  }
 }

@@ -15,13 +15,14 @@ test "a snapshot leaves out what's loaded later, even if it happened earlier" {
   var state = State {}
   state.add_events([event("ann", 5, "a"), event("bo", 6, "a")])
   snapshot = state.snapshot()
-  expect snapshot == Snapshot { event_count: 2, account_count: 2 }
+  expect snapshot == Snapshot { event_count: 2, account_count: 2, kind_count: 1 }
 
   state.add_events([event("ann", 1, "b"), event("cy", 1, "b")])
   first = Occurrence { time: Moment.from_seconds(1), kind: 1 }
   second = Occurrence { time: Moment.from_seconds(5), kind: 0 }
   expect state.history(snapshot, 0).events == [second]
   expect state.history(state.snapshot(), 0).events == [first, second]
+  expect state.kind_of(snapshot, "b") is none and state.kind_of(state.snapshot(), "b") == 1
 }
 
 test "a batch's name can only be used again for the same events" {
