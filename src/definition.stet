@@ -41,7 +41,17 @@ fn parse_names(word: Str) -> List<EventName> {
 }
 
 // `kind_of` returns none for a name that no event has, which therefore can't match or forbid any.
-pub fn Definition.resolve(self, kind_of: fn(Str) -> Kind?) -> Funnel {
+pub fn Definition.resolve(self, kind_of: pure fn(Str) -> Kind?) -> Funnel {
+  // The limit and the steps are the same, and each step takes and forbids just what it names.
+  claim result.limit == @limit and result.steps.size == @steps.size
+  claim every i, step in @steps {
+    every kind: Kind {
+      result.steps[i].kinds.has(kind) == step.names.any(name => kind_of(name) == kind)
+        and result.steps[i].forbidden_next.has(kind)
+          == step.forbidden_next.any(name => kind_of(name) == kind)
+    }
+  }
+
   steps = @steps.map(step => Step {
     kinds: step.names.filter_map(name => kind_of(name)),
     forbidden_next: step.forbidden_next.filter_map(name => kind_of(name)),

@@ -13,6 +13,32 @@ test "forbidden events belong to the gap that they're written in" {
   }
 }
 
+type Word = signup | pay | cancel
+
+// Each inner list is written as one word. Together these limits keep a funnel within 128 names.
+type Choices = List<Word> where 1 <= it.size <= 3
+type Gap = List<Choices> where it.size <= 3
+type LaterSteps = List<(Gap, Choices)> where it.size <= 10
+
+fn names_of(choices: [Word]) -> List<EventName> {
+  choices.map(it => events.parse_event_name(it.name))
+}
+
+test "any funnel is parsed as it was written" (first: Choices, later: LaterSteps, seconds: u32) {
+  var words: List<Text> = [names_of(first).join("|")]
+  for (gap, step) in later {
+    for forbidden in gap { words.push("!{names_of(forbidden).join("|")}") }
+    words.push(names_of(step).join("|"))
+  }
+
+  parsed = parse("{seconds}s", words.join(" ").words().list())
+  expect parsed.limit == 1s * seconds
+  expect parsed.steps.map(it => copy it.names)
+    == [names_of(first)] + later.map(it => names_of(it.1))
+  expect parsed.steps.map(it => copy it.forbidden_next)
+    == later.map(it => it.0.flat_map(names_of)) + [[]]
+}
+
 test "malformed steps are rejected" {
   steps = each("", "!x a", "a !x", "a ! b", "a !!x b", "a| b", "a|!x b")
   expect parse_steps(steps) fails Rejection { code: :bad, .. }
