@@ -20,18 +20,56 @@ pub fn Timings.add(edit self, history: History, attempt: Attempt) {
 
 pub data Spread { min: Duration, median: Duration, p90: Duration, max: Duration }
 
+// Whether some account took this time, and it's the shortest that's enough for this share of them.
+spec fn is_percentile(durations: [Duration], percent: Int, time: Duration) -> Bool {
+  durations.has(time)
+    and 100 * durations.count(it => it <= time) >= percent * durations.size
+    and 100 * durations.count(it => it < time) < percent * durations.size
+}
+
+pub spec fn Spread.describes(self, durations: [Duration]) -> Bool {
+  durations.has(@min)
+    and durations.has(@max)
+    and durations.all(it => @min <= it <= @max)
+    and is_percentile(durations, 50, @median)
+    and is_percentile(durations, 90, @p90)
+    and @median <= @p90
+}
+
 // Each figure is a time that some account really took. The median is the shortest that's enough for
 // half of the accounts, and p90 the shortest that's enough for nine in ten.
 pub fn spread(durations: [Duration]) -> Spread {
   require not durations.is_empty()
+  claim result.describes(durations)
 
   sorted = durations.sorted()
+  proof rank_gives_percentile(durations, sorted, 50, sorted.size.ceil_div(2))
+  proof rank_gives_percentile(durations, sorted, 90, (9 * sorted.size).ceil_div(10))
   Spread {
     min: sorted[0],
     median: sorted[sorted.size.ceil_div(2) - 1],
     p90: sorted[(9 * sorted.size).ceil_div(10) - 1],
     max: sorted[sorted.size - 1],
   }
+}
+
+proof fn rank_gives_percentile(durations: [Duration], sorted: [Duration], percent: Int, rank: Int) {
+  require is_permutation(sorted, durations)
+  require every j in 0..sorted.size {
+    every i in 0..j { sorted[i] <= sorted[j] }
+  }
+
+  require 1 <= rank <= sorted.size and 100 * (rank - 1) < percent * sorted.size <= 100 * rank
+  claim is_percentile(durations, percent, sorted[rank - 1])
+
+  spec time = sorted[rank - 1]
+  prove sorted[rank - 1..].count(it => it < time) == 0
+  prove sorted[..rank].count(it => it <= time) == rank
+  prove sorted.count(it => it < time) < rank <= sorted.count(it => it <= time)
+  prove sorted.count(it => it < time) == durations.count(it => it < time)
+  prove sorted.count(it => it <= time) == durations.count(it => it <= time)
+  prove sorted.size == durations.size
+  prove durations.has(time)
 }
 
 expect spread([5s]) == Spread { min: 5s, median: 5s, p90: 5s, max: 5s }
