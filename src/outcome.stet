@@ -12,29 +12,47 @@ pub type Outcome { pub readonly step_count: Size, pub readonly progress: List<Pr
     every i in 0..j { @progress[i].account < @progress[j].account }
   }
 
-// Also adds each account's furthest attempt to `timings`.
+// Whether the timings have each account's steps, in order and within the limit.
+pub spec fn Outcome.is_timed_by(self, timings: Timings, limit: Duration) -> Bool {
+  timings.journeys.size == @progress.size and every i, journey in timings.journeys {
+    journey.size == @progress[i].reached and timing.is_in_time(journey, limit)
+  }
+}
+
 pub fn measure(
   funnel: Funnel,
   among: Group,
-  edit timings: Timings,
   history_of: pure fn(AccountId) -> History,
-) -> Outcome {
+) -> (Outcome, Timings) {
   // Every account of the group is there, at the furthest step that it reached, and no other is.
-  claim result.step_count == funnel.steps.size and result.progress.size == among.accounts.size
+  claim result.0.step_count == funnel.steps.size and result.0.progress.size == among.accounts.size
   claim every i, account in among.accounts {
-    result.progress[i].account == account
-      and result.progress[i].reached == funnel.furthest_attempt(history_of(account)).size
+    result.0.progress[i].account == account
+      and result.0.progress[i].reached == funnel.furthest_attempt(history_of(account)).size
   }
 
-  var progress = List<Progress>()
+  // It's timed by that same attempt.
+  claim result.0.is_timed_by(result.1, funnel.limit)
+  claim every i, account in among.accounts {
+    result.1.journeys[i]
+      == timing.journey_of(history_of(account), funnel.furthest_attempt(history_of(account)))
+  }
+
+  var progress = List<Progress>(), timings = Timings()
   for account in among.accounts {
+    invariant timings.journeys.size == progress.size
+    invariant every i, journey in timings.journeys {
+      journey.size == progress[i].reached and timing.is_in_time(journey, funnel.limit)
+    }
+
     history = history_of(account)
     attempt = funnel.furthest_attempt(history)
+    proof timing.attempt_is_in_time(funnel, history, attempt)
     timings.add(history, attempt)
     progress.push(Progress { account, reached: attempt.size })
   }
 
-  Outcome { step_count: funnel.steps.size, progress }
+  (Outcome { step_count: funnel.steps.size, progress }, timings)
 }
 
 // The accounts that reached this step. Steps are numbered from 1, and everyone reaches step 0.
@@ -86,4 +104,18 @@ pub proof fn nobody_is_lost(outcome: Outcome, step: Size, account: AccountId) {
   spec dropped = outcome.dropouts(step).accounts.has(account)
   claim outcome.survivors(step - 1).accounts.has(account) == (continued or dropped)
   claim not (continued and dropped)
+}
+
+// A later step has one time for each account that reached it, and figures unless that's nobody.
+// They're in order, and none is negative or over the limit.
+pub proof fn times_fit_counts(outcome: Outcome, timings: Timings, limit: Duration, step: Size) {
+  require outcome.is_timed_by(timings, limit) and step >= 2
+
+  spec reached = outcome.counts(step).reached
+  claim timing.times_between(timings.journeys, step - 1, step).size == reached
+  claim timing.times_between(timings.journeys, 1, step).size == reached
+  claim (timings.spreads(step) is none) == (reached == 0)
+  claim if timings.spreads(step) is some(found) {
+    found.from_previous.is_within(limit) and found.from_start.is_within(limit)
+  }
 }

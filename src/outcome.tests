@@ -3,13 +3,12 @@ import ./funnel { Occurrence, Step }
 // The funnel is kinds 0, 1 and 2 in turn, and account n takes its first n % 4 steps.
 fn outcome_among(accounts: [AccountId]) -> Outcome {
   steps = List.filled_by(3, kind => Step { kinds: [u32(kind)], forbidden_next: [] })
-  var timings = Timings()
-  measure(Funnel { steps, limit: 1h }, Group { accounts }, edit timings, account => History {
+  measure(Funnel { steps, limit: 1h }, Group { accounts }, account => History {
     events: List.filled_by(account % 4, i => Occurrence {
       time: Moment.from_seconds(i),
       kind: u32(i),
     }),
-  })
+  }).0
 }
 
 test "each step splits the previous step's survivors in two" {

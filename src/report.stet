@@ -2,7 +2,7 @@
 import time
 import ./definition { Definition }
 import ./outcome { Outcome }
-import ./timing { Timings }
+import ./timing { Spread, Timings }
 
 // The first line says how many follow it.
 pub fn listing(summary: Str, lines: [Text]) -> Text {
@@ -17,13 +17,15 @@ pub fn of_page(names: [Text], total: Size, next: Size?) -> Text {
 }
 
 pub fn of_funnel(definition: Definition, outcome: Outcome, timings: Timings) -> Text {
+  // So `times_fit_counts` holds of every report.
+  proved require outcome.is_timed_by(timings, definition.limit)
+
   var lines = List<Text>()
   for index, step in definition.steps {
     counts = outcome.counts(index + 1)
     var line = "step={index + 1} event={step.names.join("|")}"
     line.add(" reached={counts.reached} dropped={counts.dropped}")
-    if index > 0 and counts.reached > 0 {
-      times = timings.steps[index - 1]
+    if timings.spreads(index + 1) is some(times) {
       line.add(" from_previous={spread_text(times.from_previous)}")
       line.add(" from_start={spread_text(times.from_start)}")
     }
@@ -34,7 +36,6 @@ pub fn of_funnel(definition: Definition, outcome: Outcome, timings: Timings) -> 
   listing("accounts={outcome.progress.size}", lines)
 }
 
-fn spread_text(durations: [Duration]) -> Text {
-  spread = timing.spread(durations)
+fn spread_text(spread: Spread) -> Text {
   [spread.min, spread.median, spread.p90, spread.max].map(time.format_duration).join("/")
 }

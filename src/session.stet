@@ -10,7 +10,6 @@ import ./protocol { Command, Selection }
 import ./rejection { bad, Rejection }
 import ./report
 import ./state { Snapshot, State }
-import ./timing { Timings }
 
 const max_saved = 100
 
@@ -83,9 +82,8 @@ fn Session.run_funnel(
     }
 
     funnel = definition.resolve(event_name => state.kind_of(snapshot, event_name))
-    var timings = Timings()
-    measured =
-      outcome.measure(funnel, among, edit timings, account => state.history(snapshot, account))
+    (measured, timings) =
+      outcome.measure(funnel, among, account => state.history(snapshot, account))
     text = report.of_funnel(definition, measured, timings)
     (Frozen.of(measured), text)
   })

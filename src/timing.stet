@@ -1,21 +1,81 @@
 // How long accounts took to reach each step.
-import ./funnel { Attempt, History }
+part proofs/timing
 
-// Each list has an entry for every account that reached the step.
-pub data StepTimes { from_previous: List<Duration> = [], from_start: List<Duration> = [] }
+import ./funnel { Attempt, Funnel, History }
 
-// steps[0] is for step 2, since the first step takes no time.
-pub type Timings { pub readonly steps: List<StepTimes> = [] }
+// When an account took each of its steps.
+pub type Journey = List<Moment>
+
+pub spec fn journey_of(history: History, attempt: [Size]) -> [Moment] {
+  attempt.map(at => history.events.get(at)?.time else Moment.epoch())
+}
+
+pub spec fn is_in_time(journey: [Moment], limit: Duration) -> Bool {
+  every j in 0..journey.size {
+    every i in 0..=j { 0s <= journey[j] - journey[i] <= limit }
+  }
+}
+
+// How long it took from one step to a later one, for each account that reached the later one. Steps
+// are numbered from 1.
+pub spec fn times_between(journeys: [Journey], from: Int, to: Int) -> [Duration] {
+  journeys.filter(it => it.size >= to).map(it => time_between(it, from, to))
+}
+
+spec fn time_between(journey: [Moment], from: Int, to: Int) -> Duration {
+  if 1 <= from <= to <= journey.size { journey[to - 1] - journey[from - 1] } else { 0s }
+}
+
+data StepTimes { from_previous: List<Duration> = [], from_start: List<Duration> = [] }
+
+spec fn StepTimes.are_of(self, journeys: [Journey], step: Int) -> Bool {
+  @from_previous == times_between(journeys, step - 1, step)
+    and @from_start == times_between(journeys, 1, step)
+}
+
+pub type Timings {
+  steps: List<StepTimes> = [],  // steps[0] is for step 2, since the first step takes no time.
+  pub readonly journeys: ProofOnly<List<Journey>> = proof_only([]),
+}
+  // Each step has the times of just the accounts that reached it.
+  claim every index, times in @steps { times.are_of(@journeys, index + 2) }
+  claim every journey in @journeys { journey.size <= @steps.size + 1 }
 
 pub fn Timings.new() -> Timings { Timings {} }
 
 pub fn Timings.add(edit self, history: History, attempt: Attempt) {
+  proved require every at in attempt { at < history.events.size }
+  claim @journeys == old @journeys + [journey_of(history, attempt)]
+
+  spec journey = journey_of(history, attempt)
   for step in 1..attempt.size {
+    invariant @steps.size == max(old @steps.size, step - 1)
+    invariant every index, times in @steps {
+      times.are_of(if index + 1 < step { @journeys + [journey] } else { @journeys }, index + 2)
+    }
+
     if @steps.size < step { @steps.push(StepTimes {}) }
     time = history.events[attempt[step]].time
     @steps[step - 1].from_previous.push(time - history.events[attempt[step - 1]].time)
     @steps[step - 1].from_start.push(time - history.events[attempt[0]].time)
   }
+
+  @journeys = proof_only(@journeys + [journey])
+}
+
+pub data Spreads { from_previous: Spread, from_start: Spread }
+
+// Step 1, and a step that nobody reached, have no times.
+pub fn Timings.spreads(self, step: Size) -> Spreads? {
+  claim (result is not none) == (step >= 2 and @journeys.any(it => it.size >= step))
+  claim if result is some(found) {
+    found.from_previous.describes(times_between(@journeys, step - 1, step))
+      and found.from_start.describes(times_between(@journeys, 1, step))
+  }
+
+  times = try @steps.get(step - 2)
+  if times.from_start.is_empty() { return none }
+  Spreads { from_previous: spread(times.from_previous), from_start: spread(times.from_start) }
 }
 
 pub data Spread { min: Duration, median: Duration, p90: Duration, max: Duration }
@@ -36,9 +96,13 @@ pub spec fn Spread.describes(self, durations: [Duration]) -> Bool {
     and @median <= @p90
 }
 
+pub spec fn Spread.is_within(self, limit: Duration) -> Bool {
+  0s <= @min <= @median <= @p90 <= @max <= limit
+}
+
 // Each figure is a time that some account really took. The median is the shortest that's enough for
 // half of the accounts, and p90 the shortest that's enough for nine in ten.
-pub fn spread(durations: [Duration]) -> Spread {
+fn spread(durations: [Duration]) -> Spread {
   require not durations.is_empty()
   claim result.describes(durations)
 
@@ -51,25 +115,6 @@ pub fn spread(durations: [Duration]) -> Spread {
     p90: sorted[(9 * sorted.size).ceil_div(10) - 1],
     max: sorted[sorted.size - 1],
   }
-}
-
-proof fn rank_gives_percentile(durations: [Duration], sorted: [Duration], percent: Int, rank: Int) {
-  require is_permutation(sorted, durations)
-  require every j in 0..sorted.size {
-    every i in 0..j { sorted[i] <= sorted[j] }
-  }
-
-  require 1 <= rank <= sorted.size and 100 * (rank - 1) < percent * sorted.size <= 100 * rank
-  claim is_percentile(durations, percent, sorted[rank - 1])
-
-  spec time = sorted[rank - 1]
-  prove sorted[rank - 1..].count(it => it < time) == 0
-  prove sorted[..rank].count(it => it <= time) == rank
-  prove sorted.count(it => it < time) < rank <= sorted.count(it => it <= time)
-  prove sorted.count(it => it < time) == durations.count(it => it < time)
-  prove sorted.count(it => it <= time) == durations.count(it => it <= time)
-  prove sorted.size == durations.size
-  prove durations.has(time)
 }
 
 expect spread([5s]) == Spread { min: 5s, median: 5s, p90: 5s, max: 5s }
