@@ -4,7 +4,7 @@ import tasks
 import server/config
 import ./definition { Definition }
 import ./events { Name }
-import ./group { Group }
+import ./group { AccountId, Group }
 import ./outcome { Outcome }
 import ./protocol { Command, Selection }
 import ./rejection { bad, Rejection }
@@ -32,6 +32,43 @@ pub fn Session.has_work(self) -> Bool { @snapshot is not none }
 
 // Returns the reply.
 pub fn Session.run(edit self, state: Frozen<State>, command: Command) -> Text {
+  // A refusal changes nothing, and a command that's in order is only refused for want of memory or
+  // because the server is stopping.
+  claim if fails { identical(self, old self) }
+  claim if (old self).accepts(command) {
+    succeeds or fails Rejection { code: :full | :down, .. }
+  } else {
+    fails
+  }
+
+  // Only SNAPSHOT changes the snapshot, and a command leaves every other name as it was.
+  claim @snapshot == if command is :snapshot { some(state.snapshot()) } else { old @snapshot }
+  claim every name: Text {
+    is_target(command, name) or identical(@saved.get(name), (old @saved).get(name))
+  }
+
+  claim if succeeds and command is :forget(name) { not @saved.has(name) }
+
+  // A new group has exactly the accounts that were asked for.
+  claim if succeeds and command is :save(name, selection) {
+    @saved.get(name) is some(:group(saved))
+      and result == "OK accounts={saved.accounts.size}"
+      and every account: AccountId {
+        saved.accounts.has(account) == (old self).selects(selection, account)
+      }
+  }
+
+  // A page is of the group that was named, and shows its accounts by their own names.
+  claim if succeeds and command is :page(name, offset, limit) {
+    @saved.get(name) is some(:group(found))
+      and any report.of_page(names, total, next) returned text {
+        text == result
+          and total == found.accounts.size
+          and next == found.page(offset, limit).next
+          and state.are_names_of(names, found.page(offset, limit).accounts)
+      }
+  }
+
   match command {
     :snapshot => {
       snapshot = state.snapshot()
@@ -93,6 +130,11 @@ fn Session.run_funnel(
 }
 
 fn Session.select(self, selection: Selection) -> Group {
+  claim succeeds == @can_select(selection)
+  claim if succeeds {
+    every account: AccountId { result.accounts.has(account) == @selects(selection, account) }
+  }
+
   match selection {
     :survivors(funnel, step) => @funnel_with_step(funnel, step).survivors(step)
     :dropouts(funnel, step) => @funnel_with_step(funnel, step).dropouts(step)
@@ -149,4 +191,53 @@ fn Session.check_can_save(self, name: Name) {
   }
 
   if not config.has_memory_for_growth() { fail no_memory }
+}
+
+// ## What the claims mean
+
+spec fn is_target(command: Command, name: Str) -> Bool {
+  match command {
+    :funnel(target, _, _) | :save(target, _) | :forget(target) => name == target
+    :snapshot | :page(_, _, _) | :list => false
+  }
+}
+
+spec fn Session.accepts(self, command: Command) -> Bool {
+  match command {
+    :snapshot | :list => true
+    :funnel(name, among, _) => @snapshot is not none
+      and @has_room_for(name)
+      and if among is some(chosen) { @has_group(chosen) }
+    :save(name, selection) => @has_room_for(name) and @can_select(selection)
+    :page(name, _, _) => @has_group(name)
+    :forget(name) => @saved.has(name)
+  }
+}
+
+spec fn Session.has_room_for(self, name: Name) -> Bool {
+  not @saved.has(name) and @saved.size < max_saved
+}
+
+spec fn Session.has_group(self, name: Name) -> Bool { @saved.get(name) is some(:group(_)) }
+
+spec fn Session.can_select(self, selection: Selection) -> Bool {
+  match selection {
+    :survivors(funnel, step) | :dropouts(funnel, step) =>
+      @saved.get(funnel) is some(:funnel(found)) and step <= found.step_count
+    :intersection(first, second) => @has_group(first) and @has_group(second)
+  }
+}
+
+spec fn Session.selects(self, selection: Selection, account: AccountId) -> Bool {
+  match selection {
+    :survivors(funnel, step) => @saved.get(funnel) is some(:funnel(found))
+      and found.progress.any(it => it.account == account and it.reached >= step)
+    :dropouts(funnel, step) => @saved.get(funnel) is some(:funnel(found))
+      and found.progress.any(it => it.account == account and it.reached == step - 1)
+    :intersection(first, second) => @is_in_group(first, account) and @is_in_group(second, account)
+  }
+}
+
+spec fn Session.is_in_group(self, name: Name, account: AccountId) -> Bool {
+  @saved.get(name) is some(:group(found)) and found.accounts.has(account)
 }

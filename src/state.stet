@@ -206,6 +206,10 @@ pub fn State.snapshot(self) -> Snapshot {
   }
 }
 
+pub spec fn State.are_names_of(self, names: [Text], accounts: [AccountId]) -> Bool {
+  names.size == accounts.size and every i, name in names { @accounts.row(name) == accounts[i] }
+}
+
 pub fn State.account_name(self, account: AccountId) -> Text {
   claim @accounts.row(result) == account
 
