@@ -2,6 +2,7 @@
 import cores
 import tasks
 import server/config
+import ./analysis
 import ./definition { Definition }
 import ./events { Name }
 import ./group { AccountId, Group }
@@ -48,6 +49,14 @@ pub fn Session.run(edit self, state: Frozen<State>, command: Command) -> Text {
   }
 
   claim if succeeds and command is :forget(name) { not @saved.has(name) }
+
+  // A funnel is run on the session's own snapshot, and what's kept is what was reported.
+  claim if succeeds and command is :funnel(name, among, definition) {
+    @snapshot is some(snapshot) and @saved.get(name) is some(:funnel(saved)) and {
+      expected = analysis.answer(state, snapshot, (old self).accounts_for(among), definition)
+      saved == expected.outcome and result == expected.reply
+    }
+  }
 
   // A new group has exactly the accounts that were asked for.
   claim if succeeds and command is :save(name, selection) {
@@ -112,21 +121,28 @@ fn Session.run_funnel(
 ) -> Text {
   snapshot = @open_snapshot()
   @check_can_save(name)
-  (result, reply) = compute(() => {
-    among = match group_name {
-      some(chosen) => @group_named(chosen)
-      none => Frozen.of(group.everyone(u32(snapshot.account_count)))
+  answer = compute(() => analysis.answer(state, snapshot, @accounts_for(group_name), definition))
+  @saved[name] = :funnel(answer.outcome)
+  answer.reply
+}
+
+// The accounts that a funnel is run over.
+fn Session.accounts_for(self, group_name: Name?) -> Frozen<Group> {
+  claim if succeeds {
+    every account: AccountId {
+      result.accounts.has(account)
+        == if group_name is some(name) {
+          @is_in_group(name, account)
+        } else {
+          @snapshot is some(snapshot) and account < snapshot.account_count
+        }
     }
+  }
 
-    funnel = definition.resolve(event_name => state.kind_of(snapshot, event_name))
-    (measured, timings) =
-      outcome.measure(funnel, among, account => state.history(snapshot, account))
-    text = report.of_funnel(definition, measured, timings)
-    (Frozen.of(measured), text)
-  })
-
-  @saved[name] = :funnel(result)
-  reply
+  match group_name {
+    some(name) => @group_named(name)
+    none => Frozen.of(group.everyone(u32(@open_snapshot().account_count)))
+  }
 }
 
 fn Session.select(self, selection: Selection) -> Group {
