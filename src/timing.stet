@@ -40,6 +40,7 @@ pub type Timings {
   // Each step has the times of just the accounts that reached it.
   claim every index, times in @steps { times.are_of(@journeys, index + 2) }
   claim every journey in @journeys { journey.size <= @steps.size + 1 }
+  claim @steps.is_empty() or @journeys.any(it => it.size == @steps.size + 1)
 
 pub fn Timings.new() -> Timings { Timings {} }
 

@@ -1,4 +1,4 @@
-// Why a walk of the table gives just an account's history.
+// Why a walk of the table gives just an account's history, and why later loads don't change it.
 part of state
 
 // Whether these are rows that the snapshot shows of the account, in order and with none twice.

@@ -32,3 +32,9 @@ proof fn rank_gives_percentile(durations: [Duration], sorted: [Duration], percen
   prove sorted.size == durations.size
   prove durations.has(time)
 }
+
+// Timings hold nothing but what their journeys say.
+pub proof fn journeys_decide(a: Timings, b: Timings) {
+  require a.journeys == b.journeys
+  claim identical(a, b)
+}
