@@ -148,6 +148,56 @@ test "while batches arrive, a snapshot has only whole ones, and its answers don'
   }))
 }
 
+test "each session keeps its own snapshot" {
+  with_server(() => {
+    funnel = "WITHIN 1h STEPS signup !cancel pay"
+    _ = send("loader", "LOAD a 2\n{signup}\nann 2027-01-01T09:30:00Z pay")
+    _ = send("early", "SNAPSHOT")
+    before = send("early", "FUNNEL before {funnel}")
+    expect before.contains("event=pay reached=1 dropped=0")
+
+    _ = send("loader", "LOAD b 1\nann 2027-01-01T09:15:00Z cancel")
+    expect send("late", "SNAPSHOT\nFUNNEL f {funnel}").ends_with("event=pay reached=0 dropped=1")
+    expect send("early", "FUNNEL after {funnel}") == before
+  })
+}
+
+test "a restart keeps the order of accounts, and of events at the same instant" {
+  now = "2027-01-01T09:00:00Z"
+  with_server(() => {
+    expect send("before", "LOAD a 2\nzoe {now} signup\nann {now} pay") == "OK loaded=2"
+    power_loss()
+    start([])
+    expect send("after", "LOAD b 3\nbo {now} signup\nann {now} signup\nzoe {now} pay")
+      == "OK loaded=3"
+
+    _ = send("after", "SNAPSHOT\nFUNNEL f WITHIN 0s STEPS signup pay")
+    expect send("after", "SAVE began SURVIVORS f 1\nPAGE began 0 9").lines()[2..]
+      == ["zoe", "ann", "bo"]
+    expect send("after", "SAVE paid SURVIVORS f 2\nPAGE paid 0 9").lines()[2..] == ["zoe"]
+  })
+}
+
+test "a session ends after an hour of silence" {
+  with_server(() => {
+    _ = send("analyst", "SNAPSHOT")
+    wait(59m, jumps: 10)
+    expect not write_bytes("analyst", "", 1s).is_closed()
+    wait(2m)
+    expect write_bytes("analyst", "", 1s).is_closed()
+  })
+}
+
+test "a batch has a minute to arrive, however steadily its lines come" {
+  (pause, expected) = each((28s, "OK events=3 accounts=1"), (32s, "OK events=0 accounts=0"))
+  with_server(() => {
+    _ = write_bytes("loader", "LOAD b 3\n{signup}\n", pause)
+    _ = write_bytes("loader", "{signup}\n", pause)
+    _ = write_bytes("loader", "{signup}\n", 1s)
+    expect send("reader", "SNAPSHOT") == expected
+  })
+}
+
 test "a batch that's cut off loads nothing" {
   with_server(() => {
     expect send("loader", "LOAD b 2\n{signup}") == ""
@@ -184,6 +234,26 @@ test "whatever fails, a batch is saved whole or not at all, and a retry leaves o
     power_loss()
     start([])
     expect send("later", "SNAPSHOT") == "OK events=2 accounts=2"
+  })
+}
+
+test "whatever fails while several clients load, each confirmed batch is kept, once" {
+  with_server(() => {
+    requests = List.filled_by(3, i => "LOAD b{i} 2\n{signup}\nu{i} 2027-01-01T09:00:00Z pay")
+    replies = simulate(() => tasks.map_index(3, i => send("loader{i}", requests[i])))
+    power_loss()
+    start([])
+
+    for i, reply in replies {
+      again = send("retry", requests[i])
+      if reply.starts_with("OK") { expect again == "OK repeated=2" }
+      if reply.starts_with("ERR full") or reply.starts_with("ERR down") {
+        expect again == "OK loaded=2"
+      }
+    }
+
+    expect send("reader", "SNAPSHOT") == "OK events=6 accounts=4"
+    expect send("reader", "FUNNEL f WITHIN 1h STEPS pay").ends_with("reached=3 dropped=1")
   })
 }
 

@@ -84,12 +84,15 @@ fn Trial.send(edit self, line: Str) -> Text {
 fn Trial.event_name(edit self) -> Text { "e{@rng.below(4)}" }
 
 fn Trial.load(edit self) {
+  // The first batches have fewer names, so a funnel may name an event that's newer than its
+  // snapshot.
+  name_count = min(2 + @loaded.size / 15, 4)
   var batch = List<ModelEvent>()
   for _ in 0..=@rng.below(40) {
     batch.push(ModelEvent {
       account: "u{@rng.below(14)}",
       second: @rng.below(12),
-      name: @event_name(),
+      name: "e{@rng.below(name_count)}",
     })
   }
 
@@ -126,8 +129,13 @@ fn Trial.run_funnel(edit self) {
   for i in 0..=@rng.below(4) {
     var step = ModelStep { forbidden: [], names: [] }
     for _ in 0..=@rng.below(2) { step.names.push(@event_name()) }
-    if i > 0 and @rng.below(2) == 0 { step.forbidden.push(@event_name()) }
-    for name in step.forbidden { words.add(" !{name}") }
+    while i > 0 and step.forbidden.size < 3 and @rng.below(2) == 0 {
+      words.add(if step.forbidden.is_empty() or @rng.below(2) == 0 { " !" } else { "|" })
+      name = @event_name()
+      words.add(name)
+      step.forbidden.push(name)
+    }
+
     words.add(" {step.names.join("|")}")
     steps.push(step)
   }

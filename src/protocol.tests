@@ -21,6 +21,10 @@ test "an event's time can be in any zone" {
   expect parse_event("ann 1970-01-01T02:00:01.5+02:00 signup") == expected
 }
 
+test "digits after the microsecond are dropped" {
+  expect parse_event("ann 1970-01-01T00:00:00.000001999Z signup").time.micros() == 1
+}
+
 test "a malformed event is rejected" {
   line = each(
     "",

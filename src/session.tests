@@ -66,6 +66,14 @@ test "an event that nobody has had satisfies no step, and forbids nothing" {
   expect reply.ends_with("event=upgrade reached=0 dropped=2")
 }
 
+test "names that differ only in case or in how an accent is written are different names" {
+  var client = Client {}
+  client.load(["zo\u{eb} 0 pay", "zoe\u{308} 0 pay", "Zo\u{eb} 0 Pay"])
+  expect client.send("SNAPSHOT") == "OK events=3 accounts=3"
+  expect client.send("FUNNEL f WITHIN 1h STEPS pay").ends_with("reached=2 dropped=1")
+  expect client.send("FUNNEL F WITHIN 1h STEPS Pay").ends_with("reached=1 dropped=2")
+}
+
 test "a funnel needs a snapshot, which may be empty, and a name that's free" {
   var client = Client {}
   expect client.send(trial) == "ERR missing open a SNAPSHOT first"
