@@ -40,11 +40,6 @@ pub fn measure(
 
   var progress = List<Progress>(), timings = Timings()
   for account in among.accounts {
-    invariant timings.journeys.size == progress.size
-    invariant every i, journey in timings.journeys {
-      journey.size == progress[i].reached and timing.is_in_time(journey, funnel.limit)
-    }
-
     history = history_of(account)
     attempt = funnel.furthest_attempt(history)
     proof timing.attempt_is_in_time(funnel, history, attempt)
@@ -118,4 +113,8 @@ pub proof fn times_fit_counts(outcome: Outcome, timings: Timings, limit: Duratio
   claim if timings.spreads(step) is some(found) {
     found.from_previous.is_within(limit) and found.from_start.is_within(limit)
   }
+
+  // Each figure is one of these times.
+  prove every time in timing.times_between(timings.journeys, step - 1, step) { 0s <= time <= limit }
+  prove every time in timing.times_between(timings.journeys, 1, step) { 0s <= time <= limit }
 }

@@ -33,8 +33,8 @@ pub fn Session.has_work(self) -> Bool { @snapshot is not none }
 
 // Returns the reply.
 pub fn Session.run(edit self, state: Frozen<State>, command: Command) -> Text {
-  // A refusal changes nothing, and a command that's in order is only refused for want of memory or
-  // because the server is stopping.
+  // A refusal changes nothing. A command that's in order can only be refused as `full` or `down`,
+  // and any other is always refused.
   claim if fails { identical(self, old self) }
   claim if (old self).accepts(command) {
     succeeds or fails Rejection { code: :full | :down, .. }

@@ -50,13 +50,11 @@ proof fn only_one_listing(state: State, rows: [EventRow], snapshot: Snapshot, ac
   spec expected = state.rows_of(snapshot, account)
   prove every row in rows { expected.has(row) }
   prove every row in expected { rows.has(row) }
-  same_members_sorted(rows, expected, (a, b) => a.0 < b.0)
 }
 
 proof fn same_rows(then: State, now: State, snapshot: Snapshot, account: AccountId) {
   require now.extends(then) and snapshot.event_count <= then.events.size()
   claim now.rows_of(snapshot, account) == then.rows_of(snapshot, account)
 
-  rows_are_all_shown(now, snapshot, account)
   only_one_listing(then, now.rows_of(snapshot, account), snapshot, account)
 }
