@@ -16,7 +16,7 @@
 6. A batch of events is saved whole or not at all. Once it's confirmed it's never lost, and sending it again doesn't count it twice.
 
 ## Other rules
-- Times are kept to the microsecond. A day is always 24 hours.
+- Times are kept to the microsecond, and finer digits are dropped. A day is always 24 hours.
 - Two identical lines are two events, in one batch or in two with different names. Only a batch's name marks a repeat, and names are shared by all clients and never expire.
 - A forbidden event ends an attempt without undoing the steps before it, and the account can go on from a later repeat of the step before the gap. The events that satisfy the two steps aren't themselves between them.
 - Of attempts that got to the furthest step at the same event, the one that began last is timed, with its middle steps at their earliest.

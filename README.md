@@ -86,13 +86,35 @@ NOTES.md has the finer rules and the open questions.
 All events are held in memory. On a four-core machine, ten million events of a million accounts took 290 MB, a minute to load and 3 s to restart. A three-step funnel over them took 1.4 s, and a 32-step one 3 s. A saved funnel takes 16 bytes for each account, and a group 4. Set `STET_MEMORY` to a number of bytes to limit the server's memory.
 
 ## What's proved, and what isn't
-Proved, given a parsed funnel and each account's history:
-- Every account that a funnel is run over counts once, at the furthest step of any of its attempts.
+The proofs start from a parsed request, and stop where a reply's numbers and names are written as text. They cover the calls that return, so they don't rule out a panic or running out of memory. They take the store's word for what its tables do, and that it keeps what it has confirmed.
+
+**Loading**
+- A batch with a new name adds each of its events once, under its own account, time and event name, and adds no other event or account.
+- A batch whose name has been used adds nothing. It's confirmed as a repeat if it has the same fingerprint, and otherwise refused. That different events get different fingerprints is only tested.
+- A batch is only confirmed after the store has saved the change that loaded it.
+- No change, including any that's added to the program later, alters or removes an event, renumbers an account or an event's name, forgets or replaces a batch's name, or adds events without a new batch name. These are also checked before each save.
+
+**Snapshots**
+- A snapshot has all of the events and accounts that there were when it was opened. An account's history has each of its events from that snapshot once, in order of time and then of loading, and no others.
+- Whatever is loaded later, the same funnel over the same accounts gets the same result and the same reply from that snapshot.
+- Both rest on how events and names are numbered. That's proved of an empty store and of every change, but isn't checked of the data that's read at startup.
+
+**Funnels**
+- A funnel keeps its limit and its steps, and each step takes and forbids just the events that it names.
+- Every account that it's run over counts once, at the furthest step of any of its attempts.
 - That attempt's events are in order, within the limit, and have no forbidden event between them. No event satisfies two of its steps.
 - Those who continued and those who dropped out add up exactly to the previous step's count. Each survivor of the previous step is in just one of the two groups, and the counts are those groups' sizes.
-- An intersection has exactly the accounts that are in both groups.
-- A page has just the group's accounts from its offset up to its limit, and the next begins where it ends.
+- Each step after the first has one `from_previous` and one `from_start` time for each account that reached it, taken from that same attempt. The four figures are the shortest, median, 90th percentile and longest of them. They're in order, and between zero and the limit. Which of several equally far attempts is timed is only tested.
 
-Checked at run time: a saved event is never changed or removed, a history is in order of time, and no group has an account twice.
+**Commands**
+- `FUNNEL` runs on the session's own snapshot, over just the named group or else all of the snapshot's accounts, and keeps the result that it reports.
+- `SAVE` keeps exactly the survivors, dropouts or intersection that was asked for, and replies with its size.
+- `PAGE` has just the named group's accounts from its offset up to its limit, by their own names, and the next page begins where it ends.
+- Only `SNAPSHOT` changes a session's snapshot, `FORGET` frees its name, and no command changes what's saved under another name.
+- A refused command leaves the session as it was. One that lacks a snapshot, a name, a step or room in the session, or whose name is taken, is always refused, and any other can only get `full` or `down`. That it's normally accepted is only tested.
 
-Only tested: parsing, reading an account's history out of a snapshot, that each command calls the right function and prints its answer, the reported times and which attempt they come from, and that batches survive crashes, full disks and retries. Random sessions are compared with a slow model in src/model.tests, and the scripts in test/ try the built server at its limits.
+**Checked at run time:** a history is in order of time, and no group has an account twice.
+
+**Only tested:** parsing, the text of replies, which code a refusal gets, `LIST`, the order in which accounts are listed, the limits and timeouts, that each connection has its own session and sees the latest saved events, and that batches survive crashes, full disks, races and retries. Random sessions are compared with a slow model in src/model.tests, and the scripts in test/ try the built server at its limits.
+
+**Neither proved nor tested:** the replies to a computation that's stopped by a shutdown, and to a connection that the server has no room for.
