@@ -111,6 +111,20 @@ test "a session outlasts a typing mistake and a coffee break, and ends at QUIT" 
   })
 }
 
+test "a reply doesn't wait for the requests that were sent after it" {
+  (first, expected) = each(
+    ("LOAD a 1\n{signup}", "OK loaded=1\n"),
+    ("SNAPSHOT", "OK events=0 accounts=0\n"),
+    ("FORGET f", "ERR missing nothing is named f\n"),
+  )
+  with_server(() => {
+    set_disk_fault(:slow(2s))
+    requests = "{first}\nLOAD b 1\n{signup}\n"
+    expect write_bytes("client", requests, 30s).bytes().utf8_lossy() == expected
+    expect write_bytes("client", "", 30s).bytes().utf8_lossy() == "OK loaded=1\n"
+  })
+}
+
 test "a session's names are its own, and end with its connection" {
   with_server(() => {
     for client in ["first", "second"] {
