@@ -31,6 +31,7 @@ pub fn handle_connection(edit connection: listener.Connection) {
     }
 
     connection.send("{reply.text}\n")
+    connection.flush()  // The next request may already be here, and may take a long time.
     if reply.is_last { return }
   }
 }
