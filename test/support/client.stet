@@ -46,11 +46,19 @@ pub fn Client.send(edit self, request: Str) -> List<Text> {
 
 fn Client.read_line(edit self) -> Text { @connection.read_line(10_000).utf8_lossy() }
 
+// Returns the reply, which may be a refusal.
+pub fn Client.try_load(edit self, name: Str, events: [Text]) -> Text {
+  @send("LOAD {name} {events.size}\n{events.join("\n")}")[0]
+}
+
 pub fn Client.load(edit self, name: Str, events: [Text]) {
-  reply = @send("LOAD {name} {events.size}\n{events.join("\n")}")
-  check_equal(reply[0], "OK loaded={events.size}")
+  check_equal(@try_load(name, events), "OK loaded={events.size}")
 }
 
 pub fn check_equal(found: Str, expected: Str) {
   if found != expected { panic("expected {expected}, but found {found}") }
+}
+
+pub fn check_one_of(found: Str, expected: [Str]) {
+  if not expected.has(found) { panic("expected {expected.join(" or ")}, but found {found}") }
 }
