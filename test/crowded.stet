@@ -1,0 +1,96 @@
+// As many clients as the server admits send requests of every kind and size, while their events and
+// results fill its memory. Each request is carried out, or else refused with nothing changed.
+import random
+import tasks
+import ./support/client { check_equal, Client, connect, with_server }
+
+const no_room = "ERR full the server has no room for more events"
+const no_memory = "ERR full the server is short of memory"
+const no_slot = "ERR full the server has no room for this session"
+
+fn events_of(batch: Str, count: Size, name_size: Size) -> List<Text> {
+  name = "e".repeat(name_size)
+  List.filled_by(
+    count,
+    i => "{"{batch}-{i}".pad_start(name_size, 'u')} 2027-01-01T00:00:00Z {name}",
+  )
+}
+
+// A client, and what the server has told it that it did.
+type Analyst { client: Client, rng: random.Rng, saved: List<Text> = [], loaded: Size = 0 }
+
+// The largest is the likeliest to be too much, so it's drawn half of the time.
+fn Analyst.size_up_to(edit self, largest: Size) -> Size {
+  if @rng.below(2) == 0 { largest } else { 1 + @rng.below(largest) }
+}
+
+fn Analyst.load(edit self, batch: Str) {
+  events = events_of(batch, @size_up_to(2_500), @size_up_to(256))
+  reply = @client.try_load(batch, events)
+  if reply == no_room { return }
+  check_equal(reply, "OK loaded={events.size}")
+  @loaded += events.size
+}
+
+fn Analyst.save(edit self, name: Str, request: Str) {
+  reply = @client.send(request)[0]
+  if reply == no_memory { return }
+  check_equal(reply.cut(' ').0, "OK")
+  @saved.push(name)
+}
+
+fn Analyst.page(edit self) {
+  limit = @size_up_to(2_500)
+  reply = @client.send("PAGE first 0 {limit}")[0]
+  if reply == no_memory { return }
+  next: Text = if limit < 2_500 { "{limit}" } else { "end" }
+  check_equal(reply, "OK lines={limit} accounts=2500 next={next}")
+}
+
+fn Analyst.act(edit self, name: Str) {
+  match @rng.below(8) {
+    0 | 1 => @load(name)
+    2 | 3 => @page()
+    4 => check_equal(@client.send("SNAPSHOT")[0].cut(' ').0, "OK")
+    5 => @save(name, "FUNNEL {name} WITHIN 1h STEPS {"e ".repeat(@size_up_to(32))}")
+    6 => @save(name, "SAVE {name} INTERSECT first first")
+    else => if @saved.pop() is some(old_name) {
+      check_equal(@client.send("FORGET {old_name}")[0], "OK")
+    }
+  }
+
+  listed = @client.send("LIST")[1..].map(line => "{line.cut(' ').0.trim_prefix("name=")}")
+  check_equal(listed.join(" "), (["first"] + @saved).join(" "))
+}
+
+// Opens sessions until the server has no room for another.
+fn connect_all() -> List<Analyst> {
+  var analysts = List<Analyst>()
+  loop {
+    var newcomer = connect()
+    reply = newcomer.send("SNAPSHOT")[0]
+    if reply == no_slot { return analysts }
+    check_equal(reply, "OK events=2500 accounts=2500")
+    _ = newcomer.send("FUNNEL f WITHIN 1h STEPS e")
+    check_equal(newcomer.send("SAVE first DROPOUTS f 1")[0], "OK accounts=2500")
+    check_equal(newcomer.send("FORGET f")[0], "OK")
+    analysts.push(Analyst { client: newcomer, rng: random.new(analysts.size) })
+  }
+}
+
+fn main() {
+  with_server("100000000", () => {
+    var observer = connect()
+    observer.load("first", events_of("first", 2_500, 256))
+    var analysts = connect_all()
+    tasks.each(edit analysts, (i, analyst) => {
+      for round in 0..80 { analyst.act("n{i}-{round}") }
+    })
+
+    confirmed = 2_500 + analysts.sum(it => it.loaded)
+    check_equal(observer.send("SNAPSHOT")[0].cut_last(' ').0, "OK events={confirmed}")
+    if confirmed < 50_000 {
+      panic("only {confirmed} events were accepted, though more would fit")
+    }
+  })
+}
