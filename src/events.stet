@@ -12,6 +12,9 @@ pub type EventName = Text where is_name(it) and not it.starts_with("!") and not 
 
 pub data Event { account: Name, time: Moment, name: EventName }
 
+// The events are Frozen, so that a large batch doesn't make its session large (see talk.stet).
+pub type Batch = List<Frozen<Event>>
+
 pub fn parse_name(word: Str) -> Name {
   Name.of(word) else fail bad("a name is 1 to {max_name_size} bytes of printable text")
 }
@@ -23,7 +26,7 @@ pub fn parse_event_name(word: Str) -> EventName {
 pub type Fingerprint = [u8; 32]
 
 // Two batches have the same fingerprint if they have the same events in the same order.
-pub fn fingerprint(batch: [Event]) -> Fingerprint {
+pub fn fingerprint(batch: Batch) -> Fingerprint {
   var hash = sha256.Sha256.new()
   for event in batch {
     hash.add("{event.account} {event.time.micros()} {event.name}\n")

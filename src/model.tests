@@ -78,7 +78,7 @@ type Trial {
 
 fn Trial.send(edit self, line: Str) -> Text {
   :command(command) = protocol.parse_request(line) else panic("it isn't for the session")
-  @server.run(Frozen.of(copy @state), command)
+  @server.run(Frozen.of(copy @state), command).value
 }
 
 fn Trial.event_name(edit self) -> Text { "e{@rng.below(4)}" }
@@ -97,7 +97,7 @@ fn Trial.load(edit self) {
   }
 
   lines = batch.map(it => "{it.account} {Moment.from_seconds(it.second)} {it.name}")
-  expect @state.load("b{@loaded.size}", lines.map(line => protocol.parse_event(line)))
+  expect @state.load("b{@loaded.size}", lines.map(line => Frozen.of(protocol.parse_event(line))))
   @loaded.append(batch)
 }
 

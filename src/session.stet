@@ -32,7 +32,7 @@ pub fn Session.new() -> Session { Session {} }
 pub fn Session.has_work(self) -> Bool { @snapshot is not none }
 
 // Returns the reply.
-pub fn Session.run(edit self, state: Frozen<State>, command: Command) -> Text {
+pub fn Session.run(edit self, state: Frozen<State>, command: Command) -> Frozen<Text> {
   // A refusal changes nothing. A command that's in order can only be refused as `full` or `down`,
   // and any other is always refused.
   claim if fails { identical(self, old self) }
@@ -82,24 +82,26 @@ pub fn Session.run(edit self, state: Frozen<State>, command: Command) -> Text {
     :snapshot => {
       snapshot = state.snapshot()
       @snapshot = snapshot
-      "OK events={snapshot.event_count} accounts={snapshot.account_count}"
+      Frozen.of("OK events={snapshot.event_count} accounts={snapshot.account_count}")
     }
-    :funnel(name, among, definition) => @run_funnel(state, name, among, definition)
+    :funnel(name, among, definition) => Frozen.of(@run_funnel(state, name, among, definition))
     :save(name, selection) => {
       @check_can_save(name)
       selected = compute(() => Frozen.of(@select(selection)))
       @saved[name] = :group(selected)
-      "OK accounts={selected.accounts.size}"
+      Frozen.of("OK accounts={selected.accounts.size}")
     }
     :page(name, offset, limit) => {
       found = @group_named(name)
-      page = found.page(offset, limit)
-      names = page.accounts.map(account => state.account_name(account))
-      report.of_page(names, found.accounts.size, page.next)
+      compute(() => {
+        page = found.page(offset, limit)
+        names = page.accounts.map(account => state.account_name(account))
+        Frozen.of(report.of_page(names, found.accounts.size, page.next))
+      })
     }
     :list => {
       lines = @saved.map((name, saved) => "name={name} {saved.describe()}")
-      report.listing("room={max_saved - @saved.size}", lines)
+      Frozen.of(report.listing("room={max_saved - @saved.size}", lines))
     }
     :forget(name) => {
       if not @saved.has(name) {
@@ -107,7 +109,7 @@ pub fn Session.run(edit self, state: Frozen<State>, command: Command) -> Text {
       }
 
       @saved.retain((other, _) => other != name)
-      "OK"
+      Frozen.of("OK")
     }
   }
 }
@@ -160,8 +162,8 @@ fn Session.select(self, selection: Selection) -> Group {
 
 const no_memory: Rejection = Rejection { code: :full, message: "the server is short of memory" }
 
-// Runs work that grows with the number of accounts. Other sessions are served in the meantime, and
-// if memory runs out, it's the work that ends and not the session.
+// Runs work that grows with the number of accounts or of lines. Other sessions are served in the
+// meantime, and if memory runs out, it's the work that ends and not the session.
 fn compute<T: Copy + Owned>(work: pure fn() -> T fails Rejection allowing tasks.Pauses) -> T {
   stopped = Rejection { code: :down, message: "the server is stopping" }
   result = tasks.isolated(() => cores.compute(work)) catch tasks.StopReport(stop) {

@@ -7,7 +7,7 @@ fn Client.load(edit self, lines: [Str]) {
   batch = lines.map(line => {
     [account, minutes, name] = line.words().list() else panic("an event has three words")
     time = Moment.epoch() + 1m * (minutes.to_int() else panic("the minutes are a number"))
-    protocol.parse_event("{account} {time} {name}")
+    Frozen.of(protocol.parse_event("{account} {time} {name}"))
   })
 
   _ = @state.load("batch-{@state.snapshot().event_count}", batch)
@@ -16,7 +16,7 @@ fn Client.load(edit self, lines: [Str]) {
 fn Client.send(edit self, line: Str) -> Text {
   {
     :command(command) = protocol.parse_request(line) else panic("it isn't for the session")
-    @session.run(Frozen.of(copy @state), command)
+    @session.run(Frozen.of(copy @state), command).value
   } catch why {
     why.reply()
   }
@@ -52,7 +52,7 @@ test "times are exact, from a microsecond to the whole calendar" {
     "bo 2027-01-01T00:00:00Z a",
     "bo 2027-01-01T00:00:00.000001Z b",
   ]
-  _ = client.state.load("extremes", lines.map(line => protocol.parse_event(line)))
+  _ = client.state.load("extremes", lines.map(line => Frozen.of(protocol.parse_event(line))))
   _ = client.send("SNAPSHOT")
   longest = "87658199h59m59.999999s"
   expect client.send("FUNNEL f WITHIN 20000y STEPS a b")

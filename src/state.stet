@@ -3,7 +3,7 @@ part proofs/state
 
 import server/saved_state
 import server/store
-import ./events { Event, Fingerprint, Name }
+import ./events { Batch, Event, Fingerprint, Name }
 import ./funnel { History, Kind, Occurrence }
 import ./group { AccountId }
 import ./rejection { Rejection }
@@ -120,7 +120,7 @@ spec fn State.has_event(self, event: Event, number: Int) -> Bool {
 }
 
 // Whether this has the events of `earlier`, then each of the batch's once, and no others.
-spec fn State.has_added(self, earlier: State, batch: [Event]) -> Bool {
+spec fn State.has_added(self, earlier: State, batch: [Frozen<Event>]) -> Bool {
   @extends(earlier)
     and if earlier.is_valid() { @is_valid() }
     and @events.size() == earlier.events.size() + batch.size
@@ -134,7 +134,7 @@ spec fn State.has_added(self, earlier: State, batch: [Event]) -> Bool {
 
 // Returns false, and adds nothing, if this batch has been loaded before. So a client that didn't
 // get its reply can send the batch again.
-pub fn State.load(edit self, name: Name, batch: [Event]) -> Bool {
+pub fn State.load(edit self, name: Name, batch: Batch) -> Bool {
   spec is_new = not (old @batches).has(name)
   claim if is_new { succeeds and result and @has_added(old self, batch) }
 
@@ -156,7 +156,7 @@ pub fn State.load(edit self, name: Name, batch: [Event]) -> Bool {
   true
 }
 
-fn State.add_events(edit self, batch: [Event]) {
+fn State.add_events(edit self, batch: Batch) {
   claim @has_added(old self, batch) and identical(@batches, old @batches)
 
   for at, event in batch {

@@ -1,7 +1,7 @@
 import codec
 
-fn event(account: events.Name, second: Int, name: events.EventName) -> Event {
-  Event { account, time: Moment.from_seconds(second), name }
+fn event(account: events.Name, second: Int, name: events.EventName) -> Frozen<Event> {
+  Frozen.of(Event { account, time: Moment.from_seconds(second), name })
 }
 
 test "an account's events are kept together, by time and then in the order they were loaded" {
@@ -78,7 +78,7 @@ test "a batch's name can't be dropped, overwritten or left out" {
 // If it did, a batch that's sent again after an upgrade would be refused. This is from sha256sum.
 test "a batch's saved fingerprint doesn't change between releases" {
   var state = State {}
-  signup = Event { account: "ann", time: Moment.from_ms(1_500), name: "signup" }
+  signup = Frozen.of(Event { account: "ann", time: Moment.from_ms(1_500), name: "signup" })
   expect state.load("first", [signup, event("bo", -1, "pay")])
   expect state.batches.get("first").map(it => codec.hex(it))
     == "8c2ff7413e33f5c82521f2694144e6b7088a663e59ef4c68999216ab9922a6eb"

@@ -1,10 +1,16 @@
 // Handles one connection: it reads each request, carries it out, and sends the reply.
+//
+// When memory is short, the runtime stops the largest tasks, and a session that's stopped loses all
+// that it has saved. So a session's own task stays small: a batch or a reply is kept Frozen, which
+// doesn't count as the task's, and large work runs in a task of its own.
 import error
 import net
+import serving
+import tasks
 import server/listener
 import server/rules
 import server/saved_state
-import ./events { Event, Name }
+import ./events { Batch, Name }
 import ./protocol { max_batch_size, max_line_size }
 import ./rejection { bad, Rejection }
 import ./session { Session }
@@ -27,48 +33,97 @@ pub fn handle_connection(edit connection: listener.Connection) {
       // A stranger may be speaking another protocol, so its later lines mustn't run as commands.
       // But a typing mistake shouldn't cost anyone their session.
       is_stranger = why.code is :unknown and not session.has_work()
-      Reply { text: why.reply(), is_last: is_stranger }
+      Reply { text: Frozen.of(why.reply()), is_last: is_stranger }
     }
 
-    connection.send("{reply.text}\n")
-    connection.flush()  // The next request may already be here, and may take a long time.
+    send_reply(edit connection, reply.text)
     if reply.is_last { return }
   }
 }
 
-data Reply { text: Text, is_last: Bool = false }
+data Reply { text: Frozen<Text>, is_last: Bool = false }
+
+fn send_reply(edit connection: listener.Connection, text: Str) {
+  // Only a reply's end is copied to add the newline, and a short one still goes in one piece.
+  end = text.last_bytes(max_line_size)
+  if end.size < text.size { connection.send(text.bytes[..text.size - end.size]) }
+  connection.send("{end}\n")
+  connection.flush()  // The next request may already be here, and may take a long time.
+}
 
 fn respond(edit connection: listener.Connection, edit session: Session, line: [u8]) -> Reply {
   match protocol.parse_request(line) {
     :command(command) => Reply { text: session.run(database.state(), command) }
-    :load(name, count) => Reply { text: load(name, read_batch(edit connection, count)) }
+    :load(name, count) => Reply {
+      text: Frozen.of(load_apart(name, read_batch(edit connection, count))),
+    }
     :bad_load => {
       why = bad("expected LOAD BATCH COUNT, with a count from 1 to {max_batch_size}")
-      Reply { text: why.reply(), is_last: true }
+      Reply { text: Frozen.of(why.reply()), is_last: true }
     }
-    :quit => Reply { text: "OK", is_last: true }
+    :quit => Reply { text: Frozen.of("OK"), is_last: true }
   }
 }
 
-// Reads all of the batch's lines even if one is malformed, so that none is taken for a command.
-fn read_batch(edit connection: listener.Connection, count: Size) -> List<Event> {
-  var batch = List<Event>(), first_problem: Rejection? = none
+const no_room: Rejection = Rejection {
+  code: :full,
+  message: "the server has no room for more events",
+}
+
+const not_saved: Rejection = Rejection { code: :down, message: "the batch wasn't saved" }
+
+const maybe_saved: Rejection = Rejection {
+  code: :unsure,
+  message: "the batch may not have been saved, so send it again",
+}
+
+// A batch is only read while less of the server's memory than this is in use. The store stops
+// adding events at 75%, so a full server can still read a batch and confirm that it's a repeat.
+const max_memory_percent = 80
+
+// Reads all of the batch's lines even if it's refused, so that none is taken for a command.
+fn read_batch(edit connection: listener.Connection, count: Size) -> Batch {
+  var batch = Batch(), first_problem: Rejection? = none
   for number in 1..=count {
     line = connection.read_line(max_line_size)
+    if first_problem is not none { continue }
     event = protocol.parse_event(line) catch why {
-      if first_problem is none { first_problem = bad("event {number}: {why.message}") }
+      first_problem = bad("event {number}: {why.message}")
       continue
     }
 
-    batch.push(event)
+    if serving.lasts_past(max_memory_percent, 0) {
+      first_problem = no_room
+      batch.clear()
+    } else {
+      batch.push(Frozen.of(event))
+    }
   }
 
   if first_problem is some(why) { fail why }
   batch
 }
 
+// If memory runs out, it's the load that ends and not the session.
+fn load_apart(name: Name, batch: Batch) -> Text {
+  claim if succeeds {
+    any load(loaded_name, loaded) returned reply {
+      loaded_name == name and loaded == batch and reply == result
+    }
+  }
+
+  tasks.isolated(() => load(name, batch)) catch tasks.StopReport(stop) {
+    match stop.reason {
+      :panic => panic("a load was stopped: {stop}")
+      _ if stop.had_side_effect => fail maybe_saved
+      :memory => fail no_room
+      :cpu | :canceled | :shutdown => fail not_saved
+    }
+  }
+}
+
 // Returns once the batch is on disk.
-fn load(name: Name, batch: [Event]) -> Text {
+fn load(name: Name, batch: Batch) -> Text {
   // The batch is only confirmed once the store has saved the change that loaded it.
   claim before State.load(_, loaded_name, loaded) { loaded_name == name and loaded == batch }
   claim if succeeds { State.load returned _ }
@@ -91,11 +146,11 @@ fn load(name: Name, batch: [Event]) -> Text {
 
 fn why_not_saved(failure: error.Error) -> Rejection {
   if not failure.had_no_effect() {
-    Rejection { code: :unsure, message: "the batch may not have been saved, so send it again" }
+    maybe_saved
   } else if failure.status == 507 {
-    Rejection { code: :full, message: "the server has no room for more events" }
+    no_room
   } else {
-    Rejection { code: :down, message: "the batch wasn't saved" }
+    not_saved
   }
 }
 
