@@ -271,6 +271,20 @@ test "whatever fails while several clients load, each confirmed batch is kept, o
   })
 }
 
+test "whatever fails while clients race to send one batch, a confirmed repeat is kept too" {
+  with_server(() => {
+    request = "LOAD b 1\n{signup}"
+    replies = simulate(() => tasks.map_index(3, i => send("loader{i}", request)))
+    power_loss()
+    start([])
+
+    expect replies.count(it => it == "OK loaded=1") <= 1
+    again = send("retry", request)
+    if replies.any(it => it.starts_with("OK")) { expect again == "OK repeated=1" }
+    expect send("reader", "SNAPSHOT") == "OK events=1 accounts=1"
+  })
+}
+
 test "a shutdown doesn't wait for an idle client" {
   with_server(() => {
     expect send("loader", "LOAD b 1\n{signup}") == "OK loaded=1"

@@ -25,6 +25,10 @@ test "digits after the microsecond are dropped" {
   expect parse_event("ann 1970-01-01T00:00:00.000001999Z signup").time.micros() == 1
 }
 
+test "a leap second is read as the second after it" {
+  expect parse_event("ann 2016-12-31T23:59:60.5Z a") == parse_event("ann 2017-01-01T00:00:00.5Z a")
+}
+
 test "a malformed event is rejected" {
   line = each(
     "",
