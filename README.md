@@ -5,7 +5,7 @@ A server that shows where trial accounts give up. Load timestamped events, open 
     stet build
     tmp/main --port 7000 --data data
 
-It speaks lines of text over TCP. There's no sign-in, so it listens only on 127.0.0.1. Events are kept in the data folder. Funnels and groups belong to one connection, called a session, and end with it.
+It speaks lines of text over TCP. There's no sign-in, so it listens only on 127.0.0.1. Events are kept in the data folder. The server won't start if that's damaged, except that a file that's cut short after a crash looks like an unfinished write, and its end is dropped with a line in the log. Funnels and groups belong to one connection, called a session, and end with it.
 
 ## An example
 With the server running, paste this into bash:
@@ -58,7 +58,7 @@ A reply is `OK …` or `ERR CODE MESSAGE`. One that begins `OK lines=N` has N mo
 
 | Command | What it does |
 |-|-|
-| `LOAD BATCH COUNT` | Saves the next COUNT lines, each `ACCOUNT TIME EVENT` with an RFC 3339 time, or none of them if one is malformed. They can be in any order. Sending the same events under the same BATCH name again adds nothing, and gets `OK repeated=COUNT`. |
+| `LOAD BATCH COUNT` | Saves the next COUNT lines, each `ACCOUNT TIME EVENT` with an RFC 3339 time, or none of them if one is malformed. They can be in any order, but events at the same instant count in the order they were loaded. Sending the same events under the same BATCH name again adds nothing, and gets `OK repeated=COUNT`. |
 | `SNAPSHOT` | Fixes the events that this session's next funnels see. Send it again to see newer ones. |
 | `FUNNEL NAME [AMONG GROUP] WITHIN LIMIT STEPS STEP...` | Runs a funnel over the snapshot's accounts, or just a group's, and keeps the result. |
 | `SAVE NAME SURVIVORS FUNNEL STEP` | Makes a group of the accounts that reached that step. Steps are numbered from 1. |
@@ -115,6 +115,6 @@ The proofs start from a parsed request, and stop where a reply's numbers and nam
 
 **Checked at run time:** a history is in order of time, and no group has an account twice.
 
-**Only tested:** parsing, the text of replies, which code a refusal gets, `LIST`, the order in which accounts are listed, the limits and timeouts, that each connection has its own session and sees the latest saved events, and that batches survive crashes, full disks, races and retries. Random sessions are compared with a slow model in src/model.tests, and the scripts in test/ try the built server at its limits.
+**Only tested:** parsing, the text of replies, which code a refusal gets, `LIST`, the order in which accounts are listed, the limits and timeouts, that a session survives a shortage of memory, that each connection has its own session and sees the latest saved events, and that batches survive crashes, full disks, races and retries. Random sessions are compared with a slow model in src/model.tests, and the scripts in test/ try the built server at its limits.
 
-**Neither proved nor tested:** the replies to a computation that's stopped by a shutdown, and to a connection that the server has no room for.
+**Neither proved nor tested:** the reply to a computation or a load that a shutdown stops partway.
