@@ -21,6 +21,7 @@
 ## Other rules
 - Times are kept to the microsecond, and finer digits are dropped. A day is always 24 hours, and a leap second is read as the second after it.
 - Two identical lines are two events, in one batch or in two with different names. Only a batch's name marks a repeat, and names are shared by all clients and never expire.
+- A batch that got no reply may still be saved a moment later, so only sending it again says for sure that it's there.
 - A forbidden event ends an attempt without undoing the steps before it, and the account can go on from a later repeat of the step before the gap. The events that satisfy the two steps aren't themselves between them.
 - Of attempts that got to the furthest step at the same event, the one that began last is timed, with its middle steps at their earliest.
 - A percentile is a time that some account took, so the median of two is the shorter. Step 1, and a step that nobody reached, have no times.

@@ -233,11 +233,24 @@ test "a batch that doesn't fit on the disk isn't seen, and can be sent again" {
   })
 }
 
+test "a batch that's still being saved when its client leaves is hidden until then, and kept once" {
+  with_server(() => {
+    set_disk_fault(:slow(700ms))
+    expect write_bytes("loader", "LOAD b 1\n{signup}\n", 200ms).bytes() == ""
+    close("loader")
+    set_disk_fault(:ok)
+    expect send("reader", "SNAPSHOT") == "OK events=0 accounts=0"
+    expect send("retry", "LOAD b 1\n{signup}") == "OK repeated=1"
+    expect send("reader", "SNAPSHOT") == "OK events=1 accounts=1"
+  })
+}
+
 // This runs many times, each with a different crash, power loss or disk fault inside `simulate`.
 test "whatever fails, a batch is saved whole or not at all, and a retry leaves one copy" {
   with_server(() => {
     request = "LOAD b 2\n{signup}\nbo 2027-01-01T09:00:00Z signup"
     reply = simulate(() => send("loader", request))
+    if reply.is_empty() { wait(30s) }  // The batch may still be on its way to a slow disk.
 
     seen = send("reader", "SNAPSHOT")
     was_saved = seen == "OK events=2 accounts=2"
