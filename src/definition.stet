@@ -1,7 +1,7 @@
 // A funnel as a client writes it, with its events by name.
 import time
 import ./events { EventName }
-import ./funnel { Funnel, Kind, Step }
+import ./funnel { Funnel, Kind, Period, Step }
 import ./rejection { bad }
 
 // These bound the work that a funnel takes for each event.
@@ -9,7 +9,7 @@ const max_steps = 32
 const max_names = 128
 
 pub data NamedStep { names: List<EventName>, forbidden_next: List<EventName> = [] }
-pub data Definition { steps: List<NamedStep>, limit: Duration }
+pub data Definition { steps: List<NamedStep>, limit: Duration, period: Period = Period {} }
 
 // Parses a limit such as "14d", and words such as "signup !cancel invite|import pay".
 pub fn parse(limit_text: Str, words: [Str]) -> Definition {
@@ -42,8 +42,9 @@ fn parse_names(word: Str) -> List<EventName> {
 
 // `kind_of` returns none for a name that no event has, which therefore can't match or forbid any.
 pub fn Definition.resolve(self, kind_of: pure fn(Str) -> Kind?) -> Funnel {
-  // The limit and the steps are the same, and each step takes and forbids just what it names.
-  claim result.limit == @limit and result.steps.size == @steps.size
+  // The times and the steps are the same, and each step takes and forbids just what it names.
+  claim result.limit == @limit and result.period == @period
+  claim result.steps.size == @steps.size
   claim every i, step in @steps {
     every kind: Kind {
       result.steps[i].kinds.has(kind) == step.names.any(name => kind_of(name) == kind)
@@ -57,5 +58,5 @@ pub fn Definition.resolve(self, kind_of: pure fn(Str) -> Kind?) -> Funnel {
     forbidden_next: step.forbidden_next.filter_map(name => kind_of(name)),
   })
 
-  Funnel { steps, limit: @limit }
+  Funnel { steps, limit: @limit, period: @period }
 }

@@ -9,8 +9,23 @@ pub data Step {
   forbidden_next: List<Kind>,  // These may not come between this step and the next.
 }
 
-// The limit is on the time from the first step to each later one.
-pub data Funnel { steps: List<Step>, limit: Duration }
+// When attempts may begin. An end that's left out is open.
+pub data Period { from: Moment? = none, until: Moment? = none }
+
+fn Period.has(self, time: Moment) -> Bool {
+  // It includes its start, and not its end.
+  claim result
+    == not ((@from is some(from) and time < from) or (@until is some(until) and time >= until))
+
+  if @from is some(from) and time < from { return false }
+  if @until is some(until) { time < until } else { true }
+}
+
+pub data Funnel {
+  steps: List<Step>,
+  limit: Duration,  // on the time from the first step to each later one
+  period: Period = Period {},
+}
 
 pub data Occurrence { time: Moment, kind: Kind }
 
@@ -27,6 +42,7 @@ pub spec fn Funnel.allows(self, history: History, attempt: [Size]) -> Bool {
   events = history.events
   attempt.size <= @steps.size
     and every at in attempt { at < events.size }
+    and if attempt.size > 0 { @period.has(events[attempt[0]].time) }
     and every step, at in attempt {
       @steps[step].kinds.has(events[at].kind)
         and events[at].time - events[attempt[0]].time <= @limit
@@ -106,6 +122,7 @@ fn Funnel.advance(self, edit open: List<Attempt>, history: History, at: Size) {
     step = @steps[taken]
     if step.forbidden_next.has(event.kind) { open[taken + 1].clear() }
     if open[taken].size != taken or not step.kinds.has(event.kind) { continue }
+    if taken == 0 and not @period.has(event.time) { continue }
 
     start = open[taken].first() else at
     is_in_time = event.time - history.events[start].time <= @limit

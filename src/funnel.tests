@@ -65,6 +65,25 @@ test "of equally far attempts, the first to get there is taken, from its latest 
   expect attempt("a b c", "a.a.bb.c.abc") == [1, 2, 4]
 }
 
+// Only the events after one or two dots are in the period.
+fn attempt_in_period(steps: Str, story: Str) -> Attempt {
+  period = Period { from: Moment.from_seconds(1), until: Moment.from_seconds(3) }
+  Funnel { ..funnel_of(steps, 3s), period }.furthest_attempt(history_of(story))
+}
+
+test "an attempt begins at or after the period's start, and before its end" {
+  expect attempt_in_period("a b", "a.b") == []
+  expect attempt_in_period("a b", "ab.ab") == [2, 3]
+  expect attempt_in_period("a b", "...ab") == []
+}
+
+test "an event after the period begins nothing, but can be a later step or be forbidden" {
+  expect attempt_in_period("a b", "..a.a.b") == [0, 2]
+  expect attempt_in_period("a b", "..a.a...b") == [0]
+  expect attempt_in_period("a a", "..a.a") == [0, 1]
+  expect attempt_in_period("a!a b", "..a.ab") == [0]
+}
+
 // Lists every attempt there is, by trying every way to choose events.
 fn all_attempts(funnel: Funnel, events: [Occurrence]) -> List<Attempt> {
   var found = List<Attempt>()

@@ -10,23 +10,27 @@ data ModelEvent { account: Text, second: Int, name: Text }
 // Unlike in the server, a step holds the events that are forbidden before it.
 data ModelStep { forbidden: List<Text>, names: List<Text> }
 
+// The times are in seconds.
+data ModelFunnel { steps: List<ModelStep>, limit: Int, from: Int?, until: Int? }
+
 // Adds every attempt that begins with `taken`, which are positions in the history.
 fn add_attempts(
   edit found: List<List<Int>>,
   history: [ModelEvent],
-  steps: [ModelStep],
-  limit: Int,
+  funnel: ModelFunnel,
   taken: [Int],
 ) {
   found.push(taken)
-  step = steps.get(taken.size) else return
+  step = funnel.steps.get(taken.size) else return
   for at in (taken.last() else -1) + 1..history.size {
-    if taken.first() is some(start) and history[at].second > history[start].second + limit {
+    if taken.first() is some(start) and history[at].second > history[start].second + funnel.limit {
       return
     }
 
-    if step.names.has(history[at].name) {
-      add_attempts(edit found, history, steps, limit, taken + [at])
+    is_outside = (funnel.from is some(from) and history[at].second < from)
+      or (funnel.until is some(until) and history[at].second >= until)
+    if step.names.has(history[at].name) and not (taken.is_empty() and is_outside) {
+      add_attempts(edit found, history, funnel, taken + [at])
     }
 
     if step.forbidden.has(history[at].name) { return }
@@ -34,10 +38,10 @@ fn add_attempts(
 }
 
 // Returns the times of the steps that count for the account.
-fn step_times(events: [ModelEvent], account: Str, steps: [ModelStep], limit: Int) -> List<Int> {
+fn step_times(events: [ModelEvent], account: Str, funnel: ModelFunnel) -> List<Int> {
   history = events.filter(it => it.account == account).sorted_by(it => it.second)
   var found = List<List<Int>>()
-  add_attempts(edit found, history, steps, limit, [])
+  add_attempts(edit found, history, funnel, [])
   best = found.min_by(it => (-it.size, it.last() else 0, -(it.first() else 0), copy it))
     else panic("the empty attempt is always there")
   best.map(at => history[at].second)
@@ -124,6 +128,15 @@ fn Trial.save(edit self, selection: Str, expected: [Text]) {
   expect seen == expected
 }
 
+// Half of the time, picks a second from `first` to a little after the last event's.
+fn Trial.maybe_second(edit self, first: Int) -> Int? {
+  if @rng.below(2) == 0 { first + @rng.below(max(14 - first, 1)) } else { none }
+}
+
+fn clause(keyword: Str, second: Int?) -> Text {
+  if second is some(given) { " {keyword} {Moment.from_seconds(given)}" } else { "" }
+}
+
 fn Trial.run_funnel(edit self) {
   var steps = List<ModelStep>(), words = ""
   for i in 0..=@rng.below(4) {
@@ -141,11 +154,17 @@ fn Trial.run_funnel(edit self) {
   }
 
   limit = @rng.below(10)
+  from = @maybe_second(-1)
+  until = @maybe_second((from else -1) + 1)
+  funnel = ModelFunnel { steps, limit, from, until }
+  dates = clause("FROM", from) + clause("UNTIL", until)
+
   chosen = @rng.below(2 * @groups.size + 1)
   among: Text = if chosen < @groups.size { "AMONG g{chosen}" } else { "" }
   accounts = @groups.get(chosen) else @everyone()
-  times = accounts.map(account => step_times(@snapshot, account, steps, limit))
-  expect @send("FUNNEL f {among} WITHIN {limit}s STEPS{words}") == expected_report(steps, times)
+  times = accounts.map(account => step_times(@snapshot, account, funnel))
+  expect @send("FUNNEL f {among}{dates} WITHIN {limit}s STEPS{words}")
+    == expected_report(steps, times)
 
   step = 1 + @rng.below(steps.size)
   var survivors = List<Text>(), dropouts = List<Text>()

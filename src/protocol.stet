@@ -2,6 +2,7 @@
 import time
 import ./definition { Definition }
 import ./events { Event, Name, parse_event_name, parse_name }
+import ./funnel { Period }
 import ./rejection { bad, Rejection }
 
 pub const max_line_size = 8_192
@@ -41,12 +42,7 @@ pub fn parse_request(line: [u8]) -> Request {
 fn parse_command(words: [Str]) -> Command {
   match words {
     ["SNAPSHOT"] => :snapshot
-    ["FUNNEL", name, "WITHIN", limit, "STEPS", ..] => {
-      :funnel(parse_name(name), none, definition.parse(limit, words[5..]))
-    }
-    ["FUNNEL", name, "AMONG", group, "WITHIN", limit, "STEPS", ..] => {
-      :funnel(parse_name(name), parse_name(group), definition.parse(limit, words[7..]))
-    }
+    ["FUNNEL", name, ..] => parse_funnel(name, words[2..])
     ["SAVE", name, "SURVIVORS", funnel, step] =>
       :save(parse_name(name), :survivors(parse_name(funnel), parse_step(step)))
     ["SAVE", name, "DROPOUTS", funnel, step] =>
@@ -65,9 +61,39 @@ fn parse_command(words: [Str]) -> Command {
   }
 }
 
+fn parse_funnel(name: Str, words: [Str]) -> Command {
+  var at: Size = 0
+  among = read_clause(words, edit at, "AMONG")
+  from = read_clause(words, edit at, "FROM")
+  until = read_clause(words, edit at, "UNTIL")
+  ["WITHIN", limit, "STEPS", ..] = words[at..] else fail explain_usage("FUNNEL")
+
+  :funnel(parse_name(name), among.map(parse_name), Definition {
+    ..definition.parse(limit, words[at + 3..]),
+    period: parse_period(from, until),
+  })
+}
+
+// If the word at `at` is this keyword, returns the one after it, and moves past both.
+fn read_clause(words: [Str], edit at: Size, keyword: Str) -> Str? {
+  if words.get(at) != keyword { return none }
+  value = try words.get(at + 1)
+  at += 2
+  value
+}
+
+fn parse_period(from: Str?, until: Str?) -> Period {
+  period = Period { from: from.map(parse_time), until: until.map(parse_time) }
+  if period.from is some(start) and period.until is some(end) and start >= end {
+    fail bad("FROM has to be before UNTIL")
+  }
+
+  period
+}
+
 const usages: List<Text> = [
   "SNAPSHOT",
-  "FUNNEL NAME [AMONG GROUP] WITHIN LIMIT STEPS STEP...",
+  "FUNNEL NAME [AMONG GROUP] [FROM TIME] [UNTIL TIME] WITHIN LIMIT STEPS STEP...",
   "SAVE NAME SURVIVORS|DROPOUTS FUNNEL STEP, or SAVE NAME INTERSECT GROUP GROUP",
   "PAGE GROUP OFFSET LIMIT",
   "LIST",
@@ -89,11 +115,11 @@ fn parse_load(words: [Str]) -> Request? {
 pub fn parse_event(line: [u8]) -> Event {
   text = line.utf8() else fail bad("it isn't UTF-8")
   [account, time_text, name] = text.words().list() else fail bad("expected ACCOUNT TIME EVENT")
-  Event {
-    account: parse_name(account),
-    time: time.parse(time_text) else fail bad("a time looks like 2027-01-31T09:30:00Z"),
-    name: parse_event_name(name),
-  }
+  Event { account: parse_name(account), time: parse_time(time_text), name: parse_event_name(name) }
+}
+
+fn parse_time(word: Str) -> Moment {
+  time.parse(word) else fail bad("a time looks like 2027-01-31T09:30:00Z")
 }
 
 fn parse_step(word: Str) -> Size {

@@ -10,6 +10,37 @@ test "a command with the wrong arguments is shown how it's written" {
   expect parse_request("SNAPSHOT now") fails Rejection { code: :bad, message: "expected SNAPSHOT" }
 }
 
+const early = "2027-01-02T00:00:00Z"
+const late = "2027-01-02T00:00:00.000001Z"
+
+test "a funnel's clauses come once each and in order, and its period isn't empty" {
+  clauses = each(
+    "FROM",
+    "FROM 2027-01-02",
+    "UNTIL soon",
+    "FROM {early} FROM {early}",
+    "UNTIL {late} UNTIL {late}",
+    "UNTIL {late} FROM {early}",
+    "FROM {early} AMONG g",
+    "WITHIN 1h FROM {early}",
+    "FROM {late} UNTIL {early}",
+    "FROM {early} UNTIL 2027-01-02T00:00:00.0000009Z",
+  )
+  expect parse_request("FUNNEL f {clauses} WITHIN 1h STEPS a") fails Rejection { code: :bad, .. }
+}
+
+test "a funnel that's cut short anywhere is rejected" {
+  line = "FUNNEL f AMONG g FROM {early} UNTIL {late} WITHIN 1h STEPS a"
+  words = line.words().list()
+  expect parse_request(line) is :command(_)
+  expect parse_request(words[..each(1..words.size)].join(" ")) fails Rejection { code: :bad, .. }
+}
+
+test "a funnel, a group or an event can have a keyword as its name" {
+  expect parse_request("FUNNEL FROM AMONG UNTIL WITHIN 1h STEPS FROM {early}")
+    == :command(:funnel("FROM", "UNTIL", definition.parse("1h", ["FROM", early])))
+}
+
 test "anything else isn't a command" {
   expect parse_request(each("", "load 1", "HELLO")) fails Rejection { code: :unknown, .. }
   expect parse_request([0xff]) fails Rejection { code: :unknown, .. }

@@ -203,3 +203,43 @@ test "a session holds 100 names" {
   expect client.send("FORGET g1") == "OK"
   expect client.send(one_more).starts_with("OK")
 }
+
+// Some of these trials have ended by January 16, some are running, and one hasn't begun.
+fn client_in_january() -> Client {
+  lines = [
+    "ann 2027-01-01T00:00:00Z signup",
+    "ann 2027-01-02T00:00:00Z invite",
+    "ann 2027-01-05T00:00:00Z pay",
+    "bo 2027-01-02T00:00:00Z signup",
+    "bo 2027-01-03T00:00:00Z invite",
+    "cy 2027-01-10T00:00:00Z signup",
+    "cy 2027-01-11T00:00:00Z invite",
+    "cy 2027-01-18T00:00:00Z pay",
+    "di 2027-01-10T00:00:00Z signup",
+    "di 2027-01-11T00:00:00Z invite",
+    "di 2027-01-12T00:00:00Z cancel",
+    "ed 2027-01-01T00:00:00Z signup",
+    "ed 2027-01-04T00:00:00Z invite",
+    "ed 2027-01-14T00:00:00Z signup",
+    "fay 2027-01-16T00:00:00Z signup",
+    "gus 2027-01-17T00:00:00Z signup",
+  ]
+
+  var client = Client {}
+  _ = client.state.load("january", lines.map(line => Frozen.of(protocol.parse_event(line))))
+  _ = client.send("SNAPSHOT")
+  client
+}
+
+const paying = "WITHIN 14d STEPS signup invite !cancel pay"
+
+test "a period limits who begins, and not when they go on" {
+  var client = client_in_january()
+  period = "FROM 2027-01-02T00:00:00Z UNTIL 2027-01-14T00:00:00Z"
+  expect client.send("FUNNEL c {period} {paying}") == """
+    OK lines=3 accounts=7
+    step=1 event=signup reached=3 dropped=4
+    step=2 event=invite reached=3 dropped=0 from_previous=24h0m0s/24h0m0s/24h0m0s/24h0m0s from_start=24h0m0s/24h0m0s/24h0m0s/24h0m0s
+    step=3 event=pay reached=1 dropped=2 from_previous=168h0m0s/168h0m0s/168h0m0s/168h0m0s from_start=192h0m0s/192h0m0s/192h0m0s/192h0m0s
+    """
+}

@@ -42,6 +42,7 @@ spec fn Funnel.next_open(self, open: [Attempt], history: History, at: Size, take
   start = open[taken].first() else at
   continues = open[taken].size == taken
     and @steps[taken].kinds.has(events[at].kind)
+    and (taken > 0 or @period.has(events[at].time))
     and start < events.size
     and events[at].time - events[start].time <= @limit
   if continues and (kept.is_empty() or kept[0] < start) { open[taken] + [at] } else { kept }
