@@ -9,7 +9,13 @@ const max_steps = 32
 const max_names = 128
 
 pub data NamedStep { names: List<EventName>, forbidden_next: List<EventName> = [] }
-pub data Definition { steps: List<NamedStep>, limit: Duration, period: Period = Period {} }
+
+pub data Definition {
+  steps: List<NamedStep>,
+  limit: Duration,
+  period: Period = Period {},
+  as_of: Moment? = none,
+}
 
 // Parses a limit such as "14d", and words such as "signup !cancel invite|import pay".
 pub fn parse(limit_text: Str, words: [Str]) -> Definition {
@@ -43,7 +49,7 @@ fn parse_names(word: Str) -> List<EventName> {
 // `kind_of` returns none for a name that no event has, which therefore can't match or forbid any.
 pub fn Definition.resolve(self, kind_of: pure fn(Str) -> Kind?) -> Funnel {
   // The times and the steps are the same, and each step takes and forbids just what it names.
-  claim result.limit == @limit and result.period == @period
+  claim result.limit == @limit and result.period == @period and result.as_of == @as_of
   claim result.steps.size == @steps.size
   claim every i, step in @steps {
     every kind: Kind {
@@ -58,5 +64,5 @@ pub fn Definition.resolve(self, kind_of: pure fn(Str) -> Kind?) -> Funnel {
     forbidden_next: step.forbidden_next.filter_map(name => kind_of(name)),
   })
 
-  Funnel { steps, limit: @limit, period: @period }
+  Funnel { steps, limit: @limit, period: @period, as_of: @as_of }
 }

@@ -25,6 +25,7 @@ pub data Funnel {
   steps: List<Step>,
   limit: Duration,  // on the time from the first step to each later one
   period: Period = Period {},
+  as_of: Moment? = none,  // Later events are ignored.
 }
 
 pub data Occurrence { time: Moment, kind: Kind }
@@ -32,6 +33,18 @@ pub data Occurrence { time: Moment, kind: Kind }
 // One account's events, in order.
 pub data History { events: List<Occurrence> }
   where every i in 1..events.size { events[i - 1].time <= events[i].time }
+
+// The number of events up to and including this time, or of all of them if there's none.
+fn History.size_at(self, as_of: Moment?) -> Size {
+  claim result <= @events.size
+  claim every at, event in @events { (at < result) == has_happened(event, as_of) }
+
+  if as_of is some(time) { @events.partition_point(it => it.time <= time) } else { @events.size }
+}
+
+spec fn has_happened(event: Occurrence, as_of: Moment?) -> Bool {
+  if as_of is some(time) { event.time <= time }
+}
 
 // For each step that was taken, the position in the history of the event that satisfied it.
 pub type Attempt = List<Size>
@@ -55,21 +68,27 @@ pub spec fn Funnel.allows(self, history: History, attempt: [Size]) -> Bool {
     }
 }
 
+// Whether the account had taken these steps by the funnel's date.
+pub spec fn Funnel.credits(self, history: History, attempt: [Size]) -> Bool {
+  @allows(history, attempt) and every at in attempt { has_happened(history.events[at], @as_of) }
+}
+
 // Returns an attempt that got as far as any did, which is empty if the account never began. Of
 // several, it's the one that got there first, then the one that began last, and then the one that
 // took the steps in between earliest.
 pub fn Funnel.furthest_attempt(self, history: History) -> Attempt {
   // The account really took these steps, and no attempt of its took more.
-  claim @allows(history, result)
+  claim @credits(history, result)
   claim every rival: List<Size> {
-    if @allows(history, rival) { rival.size <= result.size }
+    if @credits(history, rival) { rival.size <= result.size }
   }
 
   // open[n] has taken n steps and met no forbidden event since, or is empty if no attempt has. Of
   // all such attempts it began last, so it has the most time left, and the others can be forgotten.
   var open = List.filled(@steps.size + 1, Attempt()), furthest = Attempt()
-  for at in 0..history.events.size {
+  for at in 0..history.size_at(@as_of) {
     invariant @are_open(open, history, at) and @allows(history, furthest)
+    invariant ends_before(furthest, at)
     invariant every taken in furthest.size + 1..open.size { open[taken].is_empty() }
     invariant every rival: List<Size> {
       if @allows(history, rival) and ends_before(rival, at) { rival.size <= furthest.size }

@@ -84,6 +84,12 @@ test "an event after the period begins nothing, but can be a later step or be fo
   expect attempt_in_period("a!a b", "..a.ab") == [0]
 }
 
+test "events at the funnel's date count, and later ones don't" {
+  (second, expected) = each((-1, 0), (0, 1), (1, 3), (2, 4), (99, 4))
+  funnel = Funnel { ..funnel_of("a b c d", 3s), as_of: Moment.from_seconds(second) }
+  expect funnel.furthest_attempt(history_of("a.bc.d")).size == expected
+}
+
 // Lists every attempt there is, by trying every way to choose events.
 fn all_attempts(funnel: Funnel, events: [Occurrence]) -> List<Attempt> {
   var found = List<Attempt>()

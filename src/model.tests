@@ -11,7 +11,7 @@ data ModelEvent { account: Text, second: Int, name: Text }
 data ModelStep { forbidden: List<Text>, names: List<Text> }
 
 // The times are in seconds.
-data ModelFunnel { steps: List<ModelStep>, limit: Int, from: Int?, until: Int? }
+data ModelFunnel { steps: List<ModelStep>, limit: Int, from: Int?, until: Int?, as_of: Int? }
 
 // Adds every attempt that begins with `taken`, which are positions in the history.
 fn add_attempts(
@@ -37,9 +37,15 @@ fn add_attempts(
   }
 }
 
+fn history_of(events: [ModelEvent], account: Str, funnel: ModelFunnel) -> List<ModelEvent> {
+  events
+    .filter(it => it.account == account and not (funnel.as_of is some(as_of) and it.second > as_of))
+    .sorted_by(it => it.second)
+}
+
 // Returns the times of the steps that count for the account.
 fn step_times(events: [ModelEvent], account: Str, funnel: ModelFunnel) -> List<Int> {
-  history = events.filter(it => it.account == account).sorted_by(it => it.second)
+  history = history_of(events, account, funnel)
   var found = List<List<Int>>()
   add_attempts(edit found, history, funnel, [])
   best = found.min_by(it => (-it.size, it.last() else 0, -(it.first() else 0), copy it))
@@ -156,8 +162,9 @@ fn Trial.run_funnel(edit self) {
   limit = @rng.below(10)
   from = @maybe_second(-1)
   until = @maybe_second((from else -1) + 1)
-  funnel = ModelFunnel { steps, limit, from, until }
-  dates = clause("FROM", from) + clause("UNTIL", until)
+  as_of = @maybe_second(-1)
+  funnel = ModelFunnel { steps, limit, from, until, as_of }
+  dates = clause("FROM", from) + clause("UNTIL", until) + clause("ASOF", as_of)
 
   chosen = @rng.below(2 * @groups.size + 1)
   among: Text = if chosen < @groups.size { "AMONG g{chosen}" } else { "" }

@@ -66,11 +66,13 @@ fn parse_funnel(name: Str, words: [Str]) -> Command {
   among = read_clause(words, edit at, "AMONG")
   from = read_clause(words, edit at, "FROM")
   until = read_clause(words, edit at, "UNTIL")
+  as_of = read_clause(words, edit at, "ASOF")
   ["WITHIN", limit, "STEPS", ..] = words[at..] else fail explain_usage("FUNNEL")
 
   :funnel(parse_name(name), among.map(parse_name), Definition {
     ..definition.parse(limit, words[at + 3..]),
     period: parse_period(from, until),
+    as_of: as_of.map(parse_time),
   })
 }
 
@@ -93,7 +95,7 @@ fn parse_period(from: Str?, until: Str?) -> Period {
 
 const usages: List<Text> = [
   "SNAPSHOT",
-  "FUNNEL NAME [AMONG GROUP] [FROM TIME] [UNTIL TIME] WITHIN LIMIT STEPS STEP...",
+  "FUNNEL NAME [AMONG GROUP] [FROM TIME] [UNTIL TIME] [ASOF TIME] WITHIN LIMIT STEPS STEP...",
   "SAVE NAME SURVIVORS|DROPOUTS FUNNEL STEP, or SAVE NAME INTERSECT GROUP GROUP",
   "PAGE GROUP OFFSET LIMIT",
   "LIST",

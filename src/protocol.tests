@@ -18,6 +18,9 @@ test "a funnel's clauses come once each and in order, and its period isn't empty
     "FROM",
     "FROM 2027-01-02",
     "UNTIL soon",
+    "ASOF 2027-02-30T00:00:00Z",
+    "ASOF {late} ASOF {late}",
+    "ASOF {late} UNTIL {late}",
     "FROM {early} FROM {early}",
     "UNTIL {late} UNTIL {late}",
     "UNTIL {late} FROM {early}",
@@ -30,7 +33,7 @@ test "a funnel's clauses come once each and in order, and its period isn't empty
 }
 
 test "a funnel that's cut short anywhere is rejected" {
-  line = "FUNNEL f AMONG g FROM {early} UNTIL {late} WITHIN 1h STEPS a"
+  line = "FUNNEL f AMONG g FROM {early} UNTIL {late} ASOF {late} WITHIN 1h STEPS a"
   words = line.words().list()
   expect parse_request(line) is :command(_)
   expect parse_request(words[..each(1..words.size)].join(" ")) fails Rejection { code: :bad, .. }

@@ -243,3 +243,10 @@ test "a period limits who begins, and not when they go on" {
     step=3 event=pay reached=1 dropped=2 from_previous=168h0m0s/168h0m0s/168h0m0s/168h0m0s from_start=192h0m0s/192h0m0s/192h0m0s/192h0m0s
     """
 }
+
+test "nobody begins in a period that starts after the funnel's date" {
+  var client = client_in_january()
+  dates = "FROM 2027-01-17T00:00:00Z ASOF 2027-01-16T00:00:00Z"
+  expect client.send("FUNNEL f {dates} WITHIN 14d STEPS signup")
+    == "OK lines=1 accounts=7\nstep=1 event=signup reached=0 dropped=7"
+}
