@@ -17,7 +17,7 @@ pub fn answer(state: State, snapshot: Snapshot, among: Group, definition: Defini
   claim every i, account in among.accounts {
     history = state.history(snapshot, account)
     result.outcome.progress[i].account == account
-      and result.timings.journeys[i] == journey_of(history, written.furthest_attempt(history))
+      and result.timings.journeys[i] == journey_of(history, written.standing(history).furthest)
   }
 
   claim result.reply == report.of_funnel(definition, result.outcome, result.timings)
@@ -52,8 +52,8 @@ pub proof fn answer_is_fixed(then: State, now: State, among: Group, definition: 
   } by {
     spec history = then.history(snapshot, account)
     prove identical(now.history(snapshot, account), history)
-    prove first.timings.journeys[i] == journey_of(history, funnel.furthest_attempt(history))
-    prove later.timings.journeys[i] == journey_of(history, funnel.furthest_attempt(history))
+    prove first.timings.journeys[i] == journey_of(history, funnel.standing(history).furthest)
+    prove later.timings.journeys[i] == journey_of(history, funnel.standing(history).furthest)
   }
 
   prove later.timings.journeys == first.timings.journeys

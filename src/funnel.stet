@@ -73,14 +73,21 @@ pub spec fn Funnel.credits(self, history: History, attempt: [Size]) -> Bool {
   @allows(history, attempt) and every at in attempt { has_happened(history.events[at], @as_of) }
 }
 
-// Returns an attempt that got as far as any did, which is empty if the account never began. Of
-// several, it's the one that got there first, then the one that began last, and then the one that
-// took the steps in between earliest.
-pub fn Funnel.furthest_attempt(self, history: History) -> Attempt {
+pub data Standing {
+  // An attempt that got as far as any did, which is empty if the account never began. Of several,
+  // it's the one that got there first, then the one that began last, and then the one that took the
+  // steps in between earliest.
+  furthest: Attempt,
+
+  // Whether events after the funnel's date could take any of its attempts further than that.
+  is_pending: Bool,
+}
+
+pub fn Funnel.standing(self, history: History) -> Standing {
   // The account really took these steps, and no attempt of its took more.
-  claim @credits(history, result)
+  claim @credits(history, result.furthest)
   claim every rival: List<Size> {
-    if @credits(history, rival) { rival.size <= result.size }
+    if @credits(history, rival) { rival.size <= result.furthest.size }
   }
 
   // open[n] has taken n steps and met no forbidden event since, or is empty if no attempt has. Of
@@ -120,7 +127,11 @@ pub fn Funnel.furthest_attempt(self, history: History) -> Attempt {
     if not open[furthest.size + 1].is_empty() { furthest = open[furthest.size + 1] }
   }
 
-  furthest
+  // An open attempt with any time left could take all of its remaining steps at the next instant.
+  is_pending = furthest.size < @steps.size
+    and @as_of is some(as_of)
+    and open.any(it => it.first() is some(start) and as_of - history.events[start].time < @limit)
+  Standing { furthest, is_pending }
 }
 
 // Updates the open attempts for the event at position `at`.

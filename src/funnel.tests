@@ -22,7 +22,7 @@ fn history_of(story: Str) -> History {
 }
 
 fn attempt(steps: Str, story: Str) -> Attempt {
-  funnel_of(steps, 3s).furthest_attempt(history_of(story))
+  funnel_of(steps, 3s).standing(history_of(story)).furthest
 }
 
 test "steps have to come in order, and other events are ignored" {
@@ -68,7 +68,7 @@ test "of equally far attempts, the first to get there is taken, from its latest 
 // Only the events after one or two dots are in the period.
 fn attempt_in_period(steps: Str, story: Str) -> Attempt {
   period = Period { from: Moment.from_seconds(1), until: Moment.from_seconds(3) }
-  Funnel { ..funnel_of(steps, 3s), period }.furthest_attempt(history_of(story))
+  Funnel { ..funnel_of(steps, 3s), period }.standing(history_of(story)).furthest
 }
 
 test "an attempt begins at or after the period's start, and before its end" {
@@ -87,7 +87,34 @@ test "an event after the period begins nothing, but can be a later step or be fo
 test "events at the funnel's date count, and later ones don't" {
   (second, expected) = each((-1, 0), (0, 1), (1, 3), (2, 4), (99, 4))
   funnel = Funnel { ..funnel_of("a b c d", 3s), as_of: Moment.from_seconds(second) }
-  expect funnel.furthest_attempt(history_of("a.bc.d")).size == expected
+  expect funnel.standing(history_of("a.bc.d")).furthest.size == expected
+}
+
+// The funnel's date is at the last dot.
+fn is_pending(steps: Str, story: Str, period: Period = Period {}) -> Bool {
+  as_of = Moment.from_seconds(story.count("."))
+  Funnel { ..funnel_of(steps, 3s), period, as_of }.standing(history_of(story)).is_pending
+}
+
+test "an account is pending from when it begins until it finishes or its limit ends" {
+  expect not is_pending("a b c", "b.")
+  expect is_pending("a b c", ".a")
+  expect is_pending("a b c", "ab..")
+  expect not is_pending("a b c", "ab...")
+  expect not is_pending("a b c", "abc.a")
+  expect not funnel_of("a b c", 3s).standing(history_of("ab")).is_pending
+}
+
+test "an attempt that's behind the furthest keeps an account pending, if it's in the period" {
+  expect is_pending("a b c", "ab..a..")
+  expect not is_pending("a b c", "ab..a..", Period { until: Moment.from_seconds(2) })
+}
+
+test "after a forbidden event, an account is pending if it can repeat a step other than the first" {
+  expect is_pending("a b!x c", "abx")
+  expect is_pending("a!x b c", "abx")
+  expect not is_pending("a!x b!x c", "abx")
+  expect not is_pending("a!x b", "ax")
 }
 
 // Lists every attempt there is, by trying every way to choose events.
@@ -125,6 +152,27 @@ test "for every short history, the attempt is the best of all that there are" {
     history = history_of(story)
     best = all_attempts(funnel, history.events)
       .min_by(it => (-it.size, it.last() else 0, -(it.first() else 0), copy it))
-    expect some(funnel.furthest_attempt(history)) == best
+    expect some(funnel.standing(history).furthest) == best
+  }
+}
+
+// Whether the letters take an attempt that had begun further than any had come.
+fn goes_further(funnel: Funnel, past: History, letters: Str, time: Moment) -> Bool {
+  reached = all_attempts(funnel, past.events).map(it => it.size).max() else panic("one is empty")
+  events = past.events + kinds_of(letters).map(kind => Occurrence { time, kind })
+  all_attempts(funnel, events).any(it => it.size > reached and it[0] < past.events.size)
+}
+
+test "for every short history, an account is pending just if some later events take it further" {
+  steps = each("a b c", "a a b", "a!c b!a c", "a!c b!c a", "ab!b bc!c a", "a!a b!b c")
+  as_of = Moment.from_seconds(1)
+  funnel = Funnel { ..funnel_of(steps, each(0s, 1s, 1s + 1us)), as_of }
+  futures = "a b c aa ab ac ba bb bc ca cb cc".words().list()
+  for number in 0..4.pow(5) {
+    story = List.filled_by(5, i => "abc.".bytes[(number >> (2 * i)) % 4]).utf8_lossy()
+    history = history_of(story)
+    past = History { events: history.events.filter(it => it.time <= as_of) }
+    expect funnel.standing(history).is_pending
+      == futures.any(letters => goes_further(funnel, past, letters, as_of + 1us))
   }
 }

@@ -28,20 +28,20 @@ pub fn measure(
   claim result.0.step_count == funnel.steps.size and result.0.progress.size == among.accounts.size
   claim every i, account in among.accounts {
     result.0.progress[i].account == account
-      and result.0.progress[i].reached == funnel.furthest_attempt(history_of(account)).size
+      and result.0.progress[i].reached == funnel.standing(history_of(account)).furthest.size
   }
 
   // It's timed by that same attempt.
   claim result.0.is_timed_by(result.1, funnel.limit)
   claim every i, account in among.accounts {
     result.1.journeys[i]
-      == timing.journey_of(history_of(account), funnel.furthest_attempt(history_of(account)))
+      == timing.journey_of(history_of(account), funnel.standing(history_of(account)).furthest)
   }
 
   var progress = List<Progress>(), timings = Timings()
   for account in among.accounts {
     history = history_of(account)
-    attempt = funnel.furthest_attempt(history)
+    attempt = funnel.standing(history).furthest
     proof timing.attempt_is_in_time(funnel, history, attempt)
     timings.add(history, attempt)
     progress.push(Progress { account, reached: attempt.size })

@@ -1,4 +1,4 @@
-// Why `furthest_attempt` misses nothing, though it keeps only one attempt for each step.
+// Why `standing` misses nothing, though it keeps only one attempt for each step.
 part of funnel
 
 spec fn ends_before(attempt: [Size], end: Int) -> Bool {
