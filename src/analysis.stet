@@ -12,11 +12,13 @@ pub fn answer(state: State, snapshot: Snapshot, among: Group, definition: Defini
   // Each of the group's accounts is counted and timed by the furthest attempt in its history.
   spec written = definition.resolve(name => state.kind_of(snapshot, name))
   claim result.outcome.step_count == definition.steps.size
+  claim result.outcome.has_date == (definition.as_of is not none)
   claim result.outcome.progress.size == among.accounts.size
   claim result.outcome.is_timed_by(result.timings, definition.limit)
   claim every i, account in among.accounts {
     history = state.history(snapshot, account)
     result.outcome.progress[i].account == account
+      and result.outcome.progress[i].is_pending == written.standing(history).is_pending
       and result.timings.journeys[i] == journey_of(history, written.standing(history).furthest)
   }
 

@@ -53,6 +53,23 @@ fn step_times(events: [ModelEvent], account: Str, funnel: ModelFunnel) -> List<I
   best.map(at => history[at].second)
 }
 
+// Gives the account each run of the funnel's last steps, a second after the date, and sees whether
+// an attempt that it had begun then gets to the step that it dropped out at.
+fn is_pending(events: [ModelEvent], account: Str, funnel: ModelFunnel) -> Bool {
+  as_of = funnel.as_of else return false
+  past = history_of(events, account, funnel)
+  reached = step_times(events, account, funnel).size
+  for first in 0..funnel.steps.size {
+    future =
+      funnel.steps[first..].map(it => ModelEvent { account, second: as_of + 1, name: it.names[0] })
+    var found = List<List<Int>>()
+    add_attempts(edit found, past + future, funnel, [])
+    if found.any(it => it.size > reached and it[0] < past.size) { return true }
+  }
+
+  false
+}
+
 fn figures(seconds: [Int]) -> Text {
   [0, 50, 90, 100]
     .map(percent => {
@@ -63,12 +80,22 @@ fn figures(seconds: [Int]) -> Text {
     .join("/")
 }
 
-fn expected_report(steps: [ModelStep], times: [List<Int>]) -> Text {
-  var report = "OK lines={steps.size} accounts={times.size}"
-  for i, step in steps {
+data ModelResult { account: Text, times: List<Int>, is_pending: Bool }
+
+fn accounts_of(results: [ModelResult]) -> List<Text> { results.map(it => copy it.account) }
+
+fn expected_report(funnel: ModelFunnel, results: [ModelResult]) -> Text {
+  times = results.map(it => copy it.times)
+  var report = "OK lines={funnel.steps.size} accounts={times.size}"
+  for i, step in funnel.steps {
     reached = times.filter(it => it.size > i)
     report.add("\nstep={i + 1} event={step.names.join("|")} reached={reached.size}")
     report.add(" dropped={times.count(it => it.size >= i) - reached.size}")
+    if i > 0 and funnel.as_of is not none {
+      report.add(" pending={results.count(it => it.times.size == i and it.is_pending)}")
+      report.add(" lost={results.count(it => it.times.size == i and not it.is_pending)}")
+    }
+
     if i == 0 or reached.is_empty() { continue }
     report.add(" from_previous={figures(reached.map(it => it[i] - it[i - 1]))}")
     report.add(" from_start={figures(reached.map(it => it[i] - it[0]))}")
@@ -169,19 +196,19 @@ fn Trial.run_funnel(edit self) {
   chosen = @rng.below(2 * @groups.size + 1)
   among: Text = if chosen < @groups.size { "AMONG g{chosen}" } else { "" }
   accounts = @groups.get(chosen) else @everyone()
-  times = accounts.map(account => step_times(@snapshot, account, funnel))
+  results = accounts.map(account => ModelResult {
+    account,
+    times: step_times(@snapshot, account, funnel),
+    is_pending: is_pending(@snapshot, account, funnel),
+  })
+
   expect @send("FUNNEL f {among}{dates} WITHIN {limit}s STEPS{words}")
-    == expected_report(steps, times)
+    == expected_report(funnel, results)
 
   step = 1 + @rng.below(steps.size)
-  var survivors = List<Text>(), dropouts = List<Text>()
-  for i, account in accounts {
-    if times[i].size >= step { survivors.push(account) }
-    if times[i].size == step - 1 { dropouts.push(account) }
-  }
-
-  @save("SURVIVORS f {step}", survivors)
-  @save("DROPOUTS f {step}", dropouts)
+  dropouts = results.filter(it => it.times.size == step - 1)
+  @save("SURVIVORS f {step}", accounts_of(results.filter(it => it.times.size >= step)))
+  @save("DROPOUTS f {step}", accounts_of(dropouts))
   expect @send("FORGET f") == "OK"
 }
 

@@ -4,9 +4,13 @@ import ./group { AccountId, Group }
 import ./timing { Timings }
 
 // `reached` is the number of steps that the account took.
-pub data Progress { account: AccountId, reached: Size }
+pub data Progress { account: AccountId, is_pending: Bool, reached: Size }
 
-pub type Outcome { pub readonly step_count: Size, pub readonly progress: List<Progress> }
+pub type Outcome {
+  pub readonly step_count: Size,
+  pub readonly has_date: Bool,
+  pub readonly progress: List<Progress>,
+}
   // Each account counts once.
   claim every j in 0..@progress.size {
     every i in 0..j { @progress[i].account < @progress[j].account }
@@ -26,9 +30,11 @@ pub fn measure(
 ) -> (Outcome, Timings) {
   // Every account of the group is there, at the furthest step that it reached, and no other is.
   claim result.0.step_count == funnel.steps.size and result.0.progress.size == among.accounts.size
+  claim result.0.has_date == (funnel.as_of is not none)
   claim every i, account in among.accounts {
     result.0.progress[i].account == account
       and result.0.progress[i].reached == funnel.standing(history_of(account)).furthest.size
+      and result.0.progress[i].is_pending == funnel.standing(history_of(account)).is_pending
   }
 
   // It's timed by that same attempt.
@@ -41,13 +47,14 @@ pub fn measure(
   var progress = List<Progress>(), timings = Timings()
   for account in among.accounts {
     history = history_of(account)
-    attempt = funnel.standing(history).furthest
+    standing = funnel.standing(history)
+    attempt = standing.furthest
     proof timing.attempt_is_in_time(funnel, history, attempt)
     timings.add(history, attempt)
-    progress.push(Progress { account, reached: attempt.size })
+    progress.push(Progress { account, is_pending: standing.is_pending, reached: attempt.size })
   }
 
-  (Outcome { step_count: funnel.steps.size, progress }, timings)
+  (Outcome { step_count: funnel.steps.size, has_date: funnel.as_of is not none, progress }, timings)
 }
 
 // The accounts that reached this step. Steps are numbered from 1, and everyone reaches step 0.
@@ -80,6 +87,18 @@ pub fn Outcome.counts(self, step: Size) -> Counts {
   Counts {
     reached: @progress.count(it => it.reached >= step),
     dropped: @progress.count(it => it.reached + 1 == step),
+  }
+}
+
+// Whether this step's dropouts are told apart as pending or lost.
+pub fn Outcome.is_split(self, step: Size) -> Bool { @has_date and step >= 2 }
+
+pub data Split { pending: Size, lost: Size }
+
+pub fn Outcome.split(self, step: Size) -> Split {
+  Split {
+    pending: @progress.count(it => it.reached + 1 == step and it.is_pending),
+    lost: @progress.count(it => it.reached + 1 == step and not it.is_pending),
   }
 }
 

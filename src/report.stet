@@ -25,6 +25,11 @@ pub fn of_funnel(definition: Definition, outcome: Outcome, timings: Timings) -> 
     counts = outcome.counts(index + 1)
     var line = "step={index + 1} event={step.names.join("|")}"
     line.add(" reached={counts.reached} dropped={counts.dropped}")
+    if outcome.is_split(index + 1) {
+      split = outcome.split(index + 1)
+      line.add(" pending={split.pending} lost={split.lost}")
+    }
+
     if timings.spreads(index + 1) is some(times) {
       line.add(" from_previous={spread_text(times.from_previous)}")
       line.add(" from_start={spread_text(times.from_start)}")

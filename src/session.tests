@@ -250,3 +250,39 @@ test "nobody begins in a period that starts after the funnel's date" {
   expect client.send("FUNNEL f {dates} WITHIN 14d STEPS signup")
     == "OK lines=1 accounts=7\nstep=1 event=signup reached=0 dropped=7"
 }
+
+const mid_january = "ASOF 2027-01-16T00:00:00Z"
+
+test "with a date, each step after the first splits its dropouts into pending and lost" {
+  var client = client_in_january()
+  expect client.send("FUNNEL a {mid_january} {paying}") == """
+    OK lines=3 accounts=7
+    step=1 event=signup reached=6 dropped=1
+    step=2 event=invite reached=5 dropped=1 pending=1 lost=0 from_previous=24h0m0s/24h0m0s/72h0m0s/72h0m0s from_start=24h0m0s/24h0m0s/72h0m0s/72h0m0s
+    step=3 event=pay reached=1 dropped=4 pending=3 lost=1 from_previous=72h0m0s/72h0m0s/72h0m0s/72h0m0s from_start=96h0m0s/96h0m0s/96h0m0s/96h0m0s
+    """
+}
+
+test "a signup after the period keeps nobody pending" {
+  var client = client_in_january()
+  lines = client.send("FUNNEL d UNTIL 2027-01-10T00:00:00Z {mid_january} {paying}").lines()
+  expect lines[1] == "step=1 event=signup reached=3 dropped=4"
+  expect lines[2].starts_with("step=2 event=invite reached=3 dropped=0 pending=0 lost=0 from_")
+  expect lines[3].starts_with("step=3 event=pay reached=1 dropped=2 pending=0 lost=2 from_")
+}
+
+test "without a date, every event counts and nobody is pending or lost" {
+  var client = client_in_january()
+  reply = client.send("FUNNEL f {paying}")
+  expect reply.lines()[1..].map(line => line.words().list()[2])
+    == ["reached=7", "reached=5", "reached=2"]
+  expect not reply.contains("pending") and not reply.contains("lost")
+}
+
+test "a date long after the last event leaves accounts pending only if the limit is longer still" {
+  var client = client_in_january()
+  (limit, split) = each(("14d", "pending=0 lost=7"), ("20000y", "pending=7 lost=0"))
+  expect client.send(
+    "FUNNEL f ASOF 9999-12-31T23:59:59.999999Z WITHIN {limit} STEPS signup upgrade"
+  ).ends_with("reached=0 dropped=7 {split}")
+}
