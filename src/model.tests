@@ -2,6 +2,7 @@
 import random
 import time
 import ./protocol
+import ./rejection { Rejection }
 import ./session { Session }
 import ./state { State }
 
@@ -209,6 +210,14 @@ fn Trial.run_funnel(edit self) {
   dropouts = results.filter(it => it.times.size == step - 1)
   @save("SURVIVORS f {step}", accounts_of(results.filter(it => it.times.size >= step)))
   @save("DROPOUTS f {step}", accounts_of(dropouts))
+  if step > 1 and as_of is not none {
+    @save("PENDING f {step}", accounts_of(dropouts.filter(it => it.is_pending)))
+    @save("LOST f {step}", accounts_of(dropouts.filter(it => not it.is_pending)))
+  } else {
+    expect @send("SAVE x PENDING f {step}") fails Rejection { code: :bad, .. }
+    expect @send("SAVE x LOST f {step}") fails Rejection { code: :bad, .. }
+  }
+
   expect @send("FORGET f") == "OK"
 }
 

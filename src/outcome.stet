@@ -93,9 +93,35 @@ pub fn Outcome.counts(self, step: Size) -> Counts {
 // Whether this step's dropouts are told apart as pending or lost.
 pub fn Outcome.is_split(self, step: Size) -> Bool { @has_date and step >= 2 }
 
+// The dropouts that later events could still take to this step.
+pub fn Outcome.pending(self, step: Size) -> Group {
+  claim every account: AccountId {
+    result.accounts.has(account)
+      == @progress.any(it => it.account == account and it.reached + 1 == step and it.is_pending)
+  }
+
+  chosen = @progress.filter(it => it.reached + 1 == step and it.is_pending)
+  Group { accounts: chosen.map(it => it.account) }
+}
+
+// The dropouts that no later events could take to this step.
+pub fn Outcome.lost(self, step: Size) -> Group {
+  claim every account: AccountId {
+    result.accounts.has(account)
+      == @progress.any(it => it.account == account and it.reached + 1 == step and not it.is_pending)
+  }
+
+  chosen = @progress.filter(it => it.reached + 1 == step and not it.is_pending)
+  Group { accounts: chosen.map(it => it.account) }
+}
+
 pub data Split { pending: Size, lost: Size }
 
 pub fn Outcome.split(self, step: Size) -> Split {
+  // The counts are the sizes of the groups that a client can save.
+  claim result.pending == @pending(step).accounts.size
+  claim result.lost == @lost(step).accounts.size
+
   Split {
     pending: @progress.count(it => it.reached + 1 == step and it.is_pending),
     lost: @progress.count(it => it.reached + 1 == step and not it.is_pending),

@@ -30,6 +30,8 @@ pub type Command =
 pub type Selection =
   | survivors(funnel: Name, step: Size)
   | dropouts(funnel: Name, step: Size)
+  | pending(funnel: Name, step: Size)
+  | lost(funnel: Name, step: Size)
   | intersection(first: Name, second: Name)
 
 pub fn parse_request(line: [u8]) -> Request {
@@ -47,6 +49,10 @@ fn parse_command(words: [Str]) -> Command {
       :save(parse_name(name), :survivors(parse_name(funnel), parse_step(step)))
     ["SAVE", name, "DROPOUTS", funnel, step] =>
       :save(parse_name(name), :dropouts(parse_name(funnel), parse_step(step)))
+    ["SAVE", name, "PENDING", funnel, step] =>
+      :save(parse_name(name), :pending(parse_name(funnel), parse_step(step)))
+    ["SAVE", name, "LOST", funnel, step] =>
+      :save(parse_name(name), :lost(parse_name(funnel), parse_step(step)))
     ["SAVE", name, "INTERSECT", first, second] =>
       :save(parse_name(name), :intersection(parse_name(first), parse_name(second)))
     ["PAGE", group, offset, limit] => :page(
@@ -96,7 +102,7 @@ fn parse_period(from: Str?, until: Str?) -> Period {
 const usages: List<Text> = [
   "SNAPSHOT",
   "FUNNEL NAME [AMONG GROUP] [FROM TIME] [UNTIL TIME] [ASOF TIME] WITHIN LIMIT STEPS STEP...",
-  "SAVE NAME SURVIVORS|DROPOUTS FUNNEL STEP, or SAVE NAME INTERSECT GROUP GROUP",
+  "SAVE NAME SURVIVORS|DROPOUTS|PENDING|LOST FUNNEL STEP, or SAVE NAME INTERSECT GROUP GROUP",
   "PAGE GROUP OFFSET LIMIT",
   "LIST",
   "FORGET NAME",

@@ -156,6 +156,8 @@ fn Session.select(self, selection: Selection) -> Group {
   match selection {
     :survivors(funnel, step) => @funnel_with_step(funnel, step).survivors(step)
     :dropouts(funnel, step) => @funnel_with_step(funnel, step).dropouts(step)
+    :pending(funnel, step) => @funnel_with_split(funnel, step).pending(step)
+    :lost(funnel, step) => @funnel_with_split(funnel, step).lost(step)
     :intersection(first, second) => @group_named(first).intersect(@group_named(second))
   }
 }
@@ -184,6 +186,15 @@ fn Session.funnel_with_step(self, name: Name, step: Size) -> Frozen<Outcome> {
     else fail Rejection { code: :missing, message: "there's no funnel named {name}" }
   if step > found.step_count {
     fail bad("{name} has {found.step_count.with_noun("step", "steps")}")
+  }
+
+  found
+}
+
+fn Session.funnel_with_split(self, name: Name, step: Size) -> Frozen<Outcome> {
+  found = @funnel_with_step(name, step)
+  if not found.is_split(step) {
+    fail bad("PENDING and LOST need a funnel with ASOF, and a step after the first")
   }
 
   found
@@ -242,6 +253,9 @@ spec fn Session.can_select(self, selection: Selection) -> Bool {
   match selection {
     :survivors(funnel, step) | :dropouts(funnel, step) =>
       @saved.get(funnel) is some(:funnel(found)) and step <= found.step_count
+    :pending(funnel, step) | :lost(funnel, step) => @saved.get(funnel) is some(:funnel(found))
+      and found.has_date
+      and 2 <= step <= found.step_count
     :intersection(first, second) => @has_group(first) and @has_group(second)
   }
 }
@@ -252,6 +266,14 @@ spec fn Session.selects(self, selection: Selection, account: AccountId) -> Bool 
       and found.progress.any(it => it.account == account and it.reached >= step)
     :dropouts(funnel, step) => @saved.get(funnel) is some(:funnel(found))
       and found.progress.any(it => it.account == account and it.reached == step - 1)
+    :pending(funnel, step) => @saved.get(funnel) is some(:funnel(found))
+      and found.progress.any(
+        it => it.account == account and it.reached == step - 1 and it.is_pending
+      )
+    :lost(funnel, step) => @saved.get(funnel) is some(:funnel(found))
+      and found.progress.any(
+        it => it.account == account and it.reached == step - 1 and not it.is_pending
+      )
     :intersection(first, second) => @is_in_group(first, account) and @is_in_group(second, account)
   }
 }

@@ -286,3 +286,63 @@ test "a date long after the last event leaves accounts pending only if the limit
     "FUNNEL f ASOF 9999-12-31T23:59:59.999999Z WITHIN {limit} STEPS signup upgrade"
   ).ends_with("reached=0 dropped=7 {split}")
 }
+
+// It has saved the funnel a, and that funnel's last step as the groups nudge and gone.
+fn client_with_split() -> Client {
+  var client = client_in_january()
+  _ = client.send("FUNNEL a {mid_january} {paying}")
+  expect client.send("SAVE nudge PENDING a 3") == "OK accounts=3"
+  expect client.send("SAVE gone LOST a 3") == "OK accounts=1"
+  client
+}
+
+test "pending and lost accounts can be saved, and the dropouts still have both" {
+  var client = client_with_split()
+  expect client.send("SAVE all DROPOUTS a 3") == "OK accounts=4"
+  expect client.send("PAGE nudge 0 9") == "OK lines=3 accounts=3 next=end\ncy\ndi\ned"
+  expect client.send("PAGE gone 0 9") == "OK lines=1 accounts=1 next=end\nbo"
+  expect client.send("PAGE all 0 9") == "OK lines=4 accounts=4 next=end\nbo\ncy\ndi\ned"
+}
+
+test "an account is lost if a forbidden event also rules out repeating the step before" {
+  var client = client_with_split()
+  steps = "signup !cancel invite !cancel pay"
+  reply = client.send("FUNNEL b AMONG nudge {mid_january} WITHIN 14d STEPS {steps}")
+  expect reply.starts_with("OK lines=3 accounts=3\n")
+  expect reply.ends_with("\nstep=3 event=pay reached=0 dropped=3 pending=2 lost=1")
+  _ = client.send("SAVE canceled LOST b 3")
+  expect client.send("PAGE canceled 0 9") == "OK lines=1 accounts=1 next=end\ndi"
+}
+
+test "a microsecond is enough to be pending, even for an event that nobody has had" {
+  var client = client_with_split()
+  request = "FUNNEL e AMONG gone ASOF 2027-01-15T23:59:59.999999Z WITHIN 14d STEPS signup upgrade"
+  expect client.send(request)
+    .ends_with("\nstep=2 event=upgrade reached=0 dropped=1 pending=1 lost=0")
+}
+
+test "a bad date, or a step that has no pending and lost accounts, is refused and saves nothing" {
+  var client = client_with_split()
+  _ = client.send("FUNNEL c FROM 2027-01-02T00:00:00Z UNTIL 2027-01-14T00:00:00Z {paying}")
+  before = client.send("LIST")
+  request = each(
+    "SAVE x PENDING c 3",
+    "SAVE x LOST c 3",
+    "SAVE x PENDING a 1",
+    "SAVE x LOST a 1",
+    "SAVE x PENDING a 4",
+    "SAVE x LOST a 4",
+    "FUNNEL x ASOF 2027-01-16 WITHIN 14d STEPS signup",
+    "FUNNEL x FROM 2027-01-02T00:00:00Z UNTIL 2027-01-02T01:00:00+01:00 WITHIN 14d STEPS signup",
+    "FUNNEL x ASOF 2027-01-16T00:00:00Z FROM 2027-01-02T00:00:00Z WITHIN 14d STEPS signup",
+  )
+  expect client.send(request).starts_with("ERR bad ")
+  expect client.send("LIST") == before
+}
+
+test "PENDING and LOST are told first of a name that's taken or a funnel that's missing" {
+  var client = client_with_split()
+  kind = each("PENDING", "LOST")
+  expect client.send("SAVE gone {kind} a 1") == "ERR exists the name gone is in use"
+  expect client.send("SAVE x {kind} gone 1") == "ERR missing there's no funnel named gone"
+}
