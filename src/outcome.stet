@@ -3,8 +3,9 @@ import ./funnel { Funnel, History }
 import ./group { AccountId, Group }
 import ./timing { Timings }
 
-// `reached` is the number of steps that the account took.
-pub data Progress { account: AccountId, is_pending: Bool, reached: Size }
+// `reached` is the number of steps that the account took. It's narrow because a saved funnel has
+// one of these for each account.
+pub data Progress { account: AccountId, reached: u32, is_pending: Bool }
 
 pub type Outcome {
   pub readonly step_count: Size,
@@ -51,7 +52,7 @@ pub fn measure(
     attempt = standing.furthest
     proof timing.attempt_is_in_time(funnel, history, attempt)
     timings.add(history, attempt)
-    progress.push(Progress { account, is_pending: standing.is_pending, reached: attempt.size })
+    progress.push(Progress { account, reached: u32(attempt.size), is_pending: standing.is_pending })
   }
 
   (Outcome { step_count: funnel.steps.size, has_date: funnel.as_of is not none, progress }, timings)
@@ -71,10 +72,10 @@ pub fn Outcome.survivors(self, step: Size) -> Group {
 pub fn Outcome.dropouts(self, step: Size) -> Group {
   claim every account: AccountId {
     result.accounts.has(account)
-      == @progress.any(it => it.account == account and it.reached + 1 == step)
+      == @progress.any(it => it.account == account and it.reached == step - 1)
   }
 
-  Group { accounts: @progress.filter(it => it.reached + 1 == step).map(it => it.account) }
+  Group { accounts: @progress.filter(it => it.reached == step - 1).map(it => it.account) }
 }
 
 pub data Counts { reached: Size, dropped: Size }
@@ -86,7 +87,7 @@ pub fn Outcome.counts(self, step: Size) -> Counts {
 
   Counts {
     reached: @progress.count(it => it.reached >= step),
-    dropped: @progress.count(it => it.reached + 1 == step),
+    dropped: @progress.count(it => it.reached == step - 1),
   }
 }
 
@@ -97,10 +98,10 @@ pub fn Outcome.is_split(self, step: Size) -> Bool { @has_date and step >= 2 }
 pub fn Outcome.pending(self, step: Size) -> Group {
   claim every account: AccountId {
     result.accounts.has(account)
-      == @progress.any(it => it.account == account and it.reached + 1 == step and it.is_pending)
+      == @progress.any(it => it.account == account and it.reached == step - 1 and it.is_pending)
   }
 
-  chosen = @progress.filter(it => it.reached + 1 == step and it.is_pending)
+  chosen = @progress.filter(it => it.reached == step - 1 and it.is_pending)
   Group { accounts: chosen.map(it => it.account) }
 }
 
@@ -108,10 +109,10 @@ pub fn Outcome.pending(self, step: Size) -> Group {
 pub fn Outcome.lost(self, step: Size) -> Group {
   claim every account: AccountId {
     result.accounts.has(account)
-      == @progress.any(it => it.account == account and it.reached + 1 == step and not it.is_pending)
+      == @progress.any(it => it.account == account and it.reached == step - 1 and not it.is_pending)
   }
 
-  chosen = @progress.filter(it => it.reached + 1 == step and not it.is_pending)
+  chosen = @progress.filter(it => it.reached == step - 1 and not it.is_pending)
   Group { accounts: chosen.map(it => it.account) }
 }
 
@@ -123,8 +124,8 @@ pub fn Outcome.split(self, step: Size) -> Split {
   claim result.lost == @lost(step).accounts.size
 
   Split {
-    pending: @progress.count(it => it.reached + 1 == step and it.is_pending),
-    lost: @progress.count(it => it.reached + 1 == step and not it.is_pending),
+    pending: @progress.count(it => it.reached == step - 1 and it.is_pending),
+    lost: @progress.count(it => it.reached == step - 1 and not it.is_pending),
   }
 }
 
