@@ -1,5 +1,6 @@
 // Runs a funnel, as a client wrote it, on the events in a snapshot.
 import ./definition { Definition }
+import ./funnel { Funnel }
 import ./group { Group }
 import ./outcome { Outcome }
 import ./report
@@ -8,9 +9,13 @@ import ./timing { journey_of, Timings }
 
 pub data Answer { outcome: Frozen<Outcome>, timings: ProofOnly<Timings>, reply: Text }
 
+fn resolve(state: State, snapshot: Snapshot, definition: Definition) -> Funnel {
+  definition.resolve(name => state.kind_of(snapshot, name))
+}
+
 pub fn answer(state: State, snapshot: Snapshot, among: Group, definition: Definition) -> Answer {
   // Each of the group's accounts is counted and timed by the furthest attempt in its history.
-  spec written = definition.resolve(name => state.kind_of(snapshot, name))
+  spec written = resolve(state, snapshot, definition)
   claim result.outcome.step_count == definition.steps.size
   claim result.outcome.has_date == (definition.as_of is not none)
   claim result.outcome.progress.size == among.accounts.size
@@ -24,7 +29,7 @@ pub fn answer(state: State, snapshot: Snapshot, among: Group, definition: Defini
 
   claim result.reply == report.of_funnel(definition, result.outcome, result.timings)
 
-  funnel = definition.resolve(name => state.kind_of(snapshot, name))
+  funnel = resolve(state, snapshot, definition)
   (measured, timings) = outcome.measure(funnel, among, account => state.history(snapshot, account))
   reply = report.of_funnel(definition, measured, timings)
   Answer { outcome: Frozen.of(measured), timings: proof_only(timings), reply }
@@ -36,7 +41,9 @@ pub proof fn answer_is_fixed(then: State, now: State, among: Group, definition: 
 
   require now.extends(then)
 
-  // `answer` makes these calls itself, so this leaves out only the runs that have no answer.
+  // `answer` reads each history itself, so these leave out only the runs that have no answer.
+  require answer(then, snapshot, among, definition) returns _
+  require answer(now, snapshot, among, definition) returns _
   require every account in among.accounts {
     then.history(snapshot, account) returns _ and now.history(snapshot, account) returns _
   }
@@ -47,15 +54,25 @@ pub proof fn answer_is_fixed(then: State, now: State, among: Group, definition: 
 
   // It's the same funnel on the same histories, so each account's journey is the same.
   snapshot_is_fixed(then, now)
-  spec funnel = definition.resolve(name => then.kind_of(snapshot, name))
-  prove identical(definition.resolve(name => now.kind_of(snapshot, name)), funnel)
+  spec funnel = resolve(then, snapshot, definition)
+  prove identical(resolve(now, snapshot, definition), funnel) by {
+    spec as_then = definition.resolve(name => then.kind_of(snapshot, name))
+    spec as_now = definition.resolve(name => now.kind_of(snapshot, name))
+    prove identical(funnel, as_then) and identical(resolve(now, snapshot, definition), as_now)
+    prove identical(as_now, as_then)
+  }
+
   prove every i, account in among.accounts {
     later.timings.journeys[i] == first.timings.journeys[i]
+      and later.outcome.progress[i] == first.outcome.progress[i]
   } by {
     spec history = then.history(snapshot, account)
     prove identical(now.history(snapshot, account), history)
-    prove first.timings.journeys[i] == journey_of(history, funnel.standing(history).furthest)
-    prove later.timings.journeys[i] == journey_of(history, funnel.standing(history).furthest)
+    spec standing = funnel.standing(history)
+    prove first.timings.journeys[i] == journey_of(history, standing.furthest)
+      and first.outcome.progress[i].is_pending == standing.is_pending
+    prove later.timings.journeys[i] == journey_of(history, standing.furthest)
+      and later.outcome.progress[i].is_pending == standing.is_pending
   }
 
   prove later.timings.journeys == first.timings.journeys

@@ -33,9 +33,10 @@ pub fn measure(
   claim result.0.step_count == funnel.steps.size and result.0.progress.size == among.accounts.size
   claim result.0.has_date == (funnel.as_of is not none)
   claim every i, account in among.accounts {
+    standing = funnel.standing(history_of(account))
     result.0.progress[i].account == account
-      and result.0.progress[i].reached == funnel.standing(history_of(account)).furthest.size
-      and result.0.progress[i].is_pending == funnel.standing(history_of(account)).is_pending
+      and result.0.progress[i].reached == standing.furthest.size
+      and result.0.progress[i].is_pending == standing.is_pending
   }
 
   // It's timed by that same attempt.
@@ -145,6 +146,16 @@ pub proof fn nobody_is_lost(outcome: Outcome, step: Size, account: AccountId) {
   spec dropped = outcome.dropouts(step).accounts.has(account)
   claim outcome.survivors(step - 1).accounts.has(account) == (continued or dropped)
   claim not (continued and dropped)
+}
+
+// Pending and lost add up exactly to dropped, and each dropout is in just one of the two groups.
+pub proof fn split_adds_up(outcome: Outcome, step: Size, account: AccountId) {
+  claim outcome.split(step).pending + outcome.split(step).lost == outcome.counts(step).dropped
+
+  spec pending = outcome.pending(step).accounts.has(account)
+  spec lost = outcome.lost(step).accounts.has(account)
+  claim outcome.dropouts(step).accounts.has(account) == (pending or lost)
+  claim not (pending and lost)
 }
 
 // A later step has one time for each account that reached it, and figures unless that's nobody.
