@@ -1,5 +1,5 @@
 // Finds how far one account got through a funnel.
-part proofs/funnel
+part proofs/funnel, proofs/pending
 
 // Each distinct event name has a number.
 pub type Kind = u32
@@ -73,6 +73,14 @@ pub spec fn Funnel.credits(self, history: History, attempt: [Size]) -> Bool {
   @allows(history, attempt) and every at in attempt { has_happened(history.events[at], @as_of) }
 }
 
+// Whether the attempt could go on after the funnel's date: it has met no forbidden event since its
+// last step, and has time left.
+spec fn Funnel.is_running(self, history: History, attempt: [Size]) -> Bool {
+  @as_of is some(as_of)
+    and @is_open(history, attempt, history.size_at(@as_of))
+    and as_of - history.events[attempt[0]].time < @limit
+}
+
 pub data Standing {
   // An attempt that got as far as any did, which is empty if the account never began. Of several,
   // it's the one that got there first, then the one that began last, and then the one that took the
@@ -89,6 +97,10 @@ pub fn Funnel.standing(self, history: History) -> Standing {
   claim every rival: List<Size> {
     if @credits(history, rival) { rival.size <= result.furthest.size }
   }
+
+  claim result.is_pending
+    == (result.furthest.size < @steps.size
+      and any rival: List<Size> { @is_running(history, rival) })
 
   // open[n] has taken n steps and met no forbidden event since, or is empty if no attempt has. Of
   // all such attempts it began last, so it has the most time left, and the others can be forgotten.
@@ -131,6 +143,22 @@ pub fn Funnel.standing(self, history: History) -> Standing {
   is_pending = furthest.size < @steps.size
     and @as_of is some(as_of)
     and open.any(it => it.first() is some(start) and as_of - history.events[start].time < @limit)
+  prove every attempt in open {
+    if attempt.first() is some(start)
+        and @as_of is some(as_of)
+        and furthest.size < @steps.size
+        and as_of - history.events[start].time < @limit {
+      @is_running(history, attempt)
+    }
+  }
+
+  prove every rival: List<Size> {
+    if furthest.size < @steps.size and @is_running(history, rival) { is_pending }
+  } by {
+    prove @covers(open, history, rival, history.size_at(@as_of))
+    prove history.events[open[rival.size][0]].time >= history.events[rival[0]].time
+  }
+
   Standing { furthest, is_pending }
 }
 
@@ -159,5 +187,86 @@ fn Funnel.advance(self, edit open: List<Attempt>, history: History, at: Size) {
     if is_in_time and (open[taken + 1].is_empty() or open[taken + 1][0] < start) {
       open[taken + 1] = open[taken] + [at]
     }
+  }
+}
+
+// ## What pending and lost mean
+
+// Whether `future` has the same events as `history` up to the funnel's date. After that, it can
+// have any.
+spec fn Funnel.may_become(self, history: History, future: History) -> Bool {
+  past = history.size_at(@as_of)
+  future.size_at(@as_of) == past and every at in 0..past { future.events[at] == history.events[at] }
+}
+
+// Whether `later` is this funnel once more names have their numbers. It may take and forbid other
+// kinds too, but none that the history has.
+spec fn Funnel.may_grow_into(self, later: Funnel, history: History) -> Bool {
+  later.limit == @limit
+    and later.period == @period
+    and later.as_of == @as_of
+    and later.steps.size == @steps.size
+    and every i, step in @steps {
+      every event in history.events {
+        later.steps[i].kinds.has(event.kind) == step.kinds.has(event.kind)
+          and later.steps[i].forbidden_next.has(event.kind) == step.forbidden_next.has(event.kind)
+      }
+    }
+}
+
+// Whether an attempt that had begun by the funnel's date goes on to take more than `reached` steps.
+spec fn Funnel.goes_past(self, future: History, attempt: [Size], reached: Size) -> Bool {
+  @allows(future, attempt)
+    and attempt.size > reached
+    and has_happened(future.events[attempt[0]], @as_of)
+}
+
+// If any events after the date would take an attempt further, the account is pending.
+pub proof fn nobody_is_written_off(
+  funnel: Funnel,
+  later: Funnel,
+  history: History,
+  future: History,
+  attempt: List<Size>,
+) {
+  require funnel.may_grow_into(later, history) and funnel.may_become(history, future)
+
+  spec standing = funnel.standing(history)
+  claim if later.goes_past(future, attempt, standing.furthest.size) { standing.is_pending }
+
+  if later.goes_past(future, attempt, standing.furthest.size) {
+    spec past = history.size_at(funnel.as_of)
+    spec taken = attempt.find_where(at => at >= past) else attempt.size
+    spec so_far: List<Size> = attempt[..taken]
+    past_part_is_credited(funnel, later, history, future, attempt, taken)
+    prove taken < attempt.size
+    prove funnel.is_running(history, so_far)
+  }
+}
+
+// If the account is pending, some events after the date would take an attempt further.
+pub proof fn nobody_is_chased_in_vain(funnel: Funnel, later: Funnel, history: History) {
+  // Each step's event has been given a number, and there's room for one more event for each step.
+  require funnel.may_grow_into(later, history) and every step in later.steps { step.kinds.size > 0 }
+  require history.events.size + funnel.steps.size <= 1 << 48
+  require funnel.as_of is some(as_of) and as_of + 1us > as_of
+
+  spec standing = funnel.standing(history)
+  claim if standing.is_pending {
+    any future: History {
+      funnel.may_become(history, future)
+        and any attempt: List<Size> { later.goes_past(future, attempt, standing.furthest.size) }
+    }
+  }
+
+  prove every running: List<Size> {
+    if standing.is_pending and funnel.is_running(history, running) {
+      any future: History {
+        funnel.may_become(history, future)
+          and any attempt: List<Size> { later.goes_past(future, attempt, standing.furthest.size) }
+      }
+    }
+  } by {
+    running_can_finish(funnel, later, history, running, standing.furthest.size)
   }
 }
