@@ -58,7 +58,6 @@ pub proof fn answer_is_fixed(then: State, now: State, among: Group, definition: 
   prove identical(resolve(now, snapshot, definition), funnel) by {
     spec as_then = definition.resolve(name => then.kind_of(snapshot, name))
     spec as_now = definition.resolve(name => now.kind_of(snapshot, name))
-    prove identical(funnel, as_then) and identical(resolve(now, snapshot, definition), as_now)
     prove identical(as_now, as_then)
   }
 
@@ -67,15 +66,14 @@ pub proof fn answer_is_fixed(then: State, now: State, among: Group, definition: 
       and later.outcome.progress[i] == first.outcome.progress[i]
   } by {
     spec history = then.history(snapshot, account)
-    prove identical(now.history(snapshot, account), history)
     spec standing = funnel.standing(history)
+
+    // Both answers are taken from that one standing.
     prove first.timings.journeys[i] == journey_of(history, standing.furthest)
       and first.outcome.progress[i].is_pending == standing.is_pending
     prove later.timings.journeys[i] == journey_of(history, standing.furthest)
       and later.outcome.progress[i].is_pending == standing.is_pending
   }
 
-  prove later.timings.journeys == first.timings.journeys
-  prove later.outcome == first.outcome
   timing.journeys_decide(later.timings, first.timings)
 }

@@ -234,13 +234,11 @@ pub proof fn nobody_is_written_off(
   spec standing = funnel.standing(history)
   claim if later.goes_past(future, attempt, standing.furthest.size) { standing.is_pending }
 
+  // The steps that it had taken by the date can't be all of them, so they were still running.
   if later.goes_past(future, attempt, standing.furthest.size) {
     spec past = history.size_at(funnel.as_of)
     spec taken = attempt.find_where(at => at >= past) else attempt.size
-    spec so_far: List<Size> = attempt[..taken]
     past_part_is_credited(funnel, later, history, future, attempt, taken)
-    prove taken < attempt.size
-    prove funnel.is_running(history, so_far)
   }
 }
 

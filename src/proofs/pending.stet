@@ -49,7 +49,5 @@ proof fn running_can_finish(
   spec future = History { events: history.events[..past] + added }
   spec attempt: List<Size> = running + range_list(past, past + added.size)
   prove future.size_at(funnel.as_of) == past
-  prove funnel.may_become(history, future)
   prove later.allows(future, attempt)
-  prove later.goes_past(future, attempt, reached)
 }
