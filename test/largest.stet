@@ -42,6 +42,16 @@ fn analyze() {
   again = analyst.send("FUNNEL g AMONG both WITHIN 30m STEPS {steps.join(" ")}")
   check_equal(again[32], "step=32 event={steps[31]} reached=0 dropped=5000")
 
+  // This date is 30 minutes after the first step, and a minute before the last.
+  dates = "FROM 2027-01-01T00:01:00Z UNTIL 2027-01-01T00:02:00Z ASOF 2027-01-01T00:31:00Z"
+  for (limit, pending, lost) in [(31, 5_625, 0), (30, 0, 5_625)] {
+    dated = analyst.send("FUNNEL d{limit} {dates} WITHIN {limit}m STEPS {steps.join(" ")}")
+    split = "pending={pending} lost={lost}"
+    check_equal(dated[32], "step=32 event={steps[31]} reached=0 dropped=5625 {split}")
+    check_equal(analyst.send("SAVE p{limit} PENDING d{limit} 32")[0], "OK accounts={pending}")
+    check_equal(analyst.send("SAVE l{limit} LOST d{limit} 32")[0], "OK accounts={lost}")
+  }
+
   first = analyst.send("PAGE both 0 2500")
   second = analyst.send("PAGE both 2500 2500")
   check_equal(first[0], "OK lines=2500 accounts=5000 next=2500")
