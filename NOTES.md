@@ -26,7 +26,7 @@ None.
 - Of attempts that got equally far, the one that got there first is timed. Of those that got there at the same event, it's the one that began last, with its middle steps at their earliest.
 - A repeat of step 1 is a new attempt, and only if it's in the period. So an account that's lost may still get through later by beginning again, and one whose only attempt met a forbidden event before step 2 is lost at once.
 - Several steps can be taken at one instant, so an attempt with a microsecond left is pending however many steps it lacks.
-- `ASOF` may be any time, and isn't compared with the clock or the newest event. One that's after the export's end takes it that nothing happened in between.
+- `ASOF` may be any time, and isn't compared with the clock or the newest event. One that's after the export's end takes it that nothing happened in between. Even the last instant of the year 9999 is taken to have time after it.
 - Every word after `STEPS` is a step, even `FROM`, `UNTIL`, `ASOF` or a time, since events may have those names.
 - A `SAVE` whose name is taken or whose funnel is missing is told that first, even if it also asks for `PENDING` or `LOST` at step 1.
 - A percentile is a time that some account took, so the median of two is the shorter. Step 1, and a step that nobody reached, have no times.

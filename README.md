@@ -1,6 +1,6 @@
 # Signup Funnel Explorer
 
-A server that shows where trial accounts give up. Load timestamped events, open a snapshot, and define a funnel: steps that must happen in order within a time limit. You get back how many accounts reached each step and how long they took. Any step's survivors or dropouts can become a named group, to intersect, page through or feed into another funnel.
+A server that shows where trial accounts give up. Load timestamped events, open a snapshot, and define a funnel: steps that must happen in order within a time limit. You get back how many accounts reached each step and how long they took. Any step's survivors or dropouts can become a named group, to intersect, page through or feed into another funnel. A funnel can be kept to a period of signups and shown as it stood on a date, with the trials that were still running told apart from those that were lost.
 
     stet build
     tmp/main --port 7000 --data data
@@ -60,9 +60,11 @@ A reply is `OK …` or `ERR CODE MESSAGE`. One that begins `OK lines=N` has N mo
 |-|-|
 | `LOAD BATCH COUNT` | Saves the next COUNT lines, each `ACCOUNT TIME EVENT` with an RFC 3339 time, or none of them if one is malformed. They can be in any order, but events at the same instant count in the order they were loaded. Sending the same events under the same BATCH name again adds nothing, and gets `OK repeated=COUNT`. |
 | `SNAPSHOT` | Fixes the events that this session's next funnels see. Send it again to see newer ones. |
-| `FUNNEL NAME [AMONG GROUP] WITHIN LIMIT STEPS STEP...` | Runs a funnel over the snapshot's accounts, or just a group's, and keeps the result. |
+| `FUNNEL NAME [AMONG GROUP] [FROM TIME] [UNTIL TIME] [ASOF TIME] WITHIN LIMIT STEPS STEP...` | Runs a funnel over the snapshot's accounts, or just a group's, and keeps the result. The clauses come in this order, and times are written as in `LOAD`. |
 | `SAVE NAME SURVIVORS FUNNEL STEP` | Makes a group of the accounts that reached that step. Steps are numbered from 1. |
 | `SAVE NAME DROPOUTS FUNNEL STEP` | Makes a group of those that reached the step before it, and got no further. For step 1, that's those who never began. |
+| `SAVE NAME PENDING FUNNEL STEP` | Makes a group of the step's dropouts that could still reach it. The funnel needs `ASOF`, and the step can't be the first. |
+| `SAVE NAME LOST FUNNEL STEP` | Makes a group of the step's other dropouts, and needs the same. |
 | `SAVE NAME INTERSECT GROUP GROUP` | Makes a group of the accounts that are in both. |
 | `PAGE GROUP OFFSET LIMIT` | Lists a group's accounts, in the order they were first loaded. Start at 0, and go on from `next` until it's `end`. |
 | `LIST` | Lists the session's funnels and groups, and how many more it has room for. |
@@ -76,14 +78,34 @@ A line holds up to 8,192 bytes and a name up to 256, with no spaces. A batch or 
 ## Funnels
 - A step is an event's name, or several, as in `invite|import`. `!cancel` forbids an event between the two steps that it's written between.
 - The limit, such as `14d` or `1h30m`, runs from the first step. A step that comes exactly at the limit counts.
-- Every event that satisfies the first step begins an attempt. An account counts once, at the furthest step of any attempt, and one event never satisfies two steps of an attempt.
+- Every event that satisfies the first step begins an attempt, unless it's outside the period. An account counts once, at the furthest step of any attempt, and one event never satisfies two steps of an attempt.
 - `reached` and `dropped` add up to the previous step's `reached`, or for step 1 to `accounts`.
 - `from_previous` and `from_start` are the shortest, median, 90th-percentile and longest times of the accounts that reached the step.
 
-NOTES.md has the finer rules and the open questions.
+NOTES.md has the finer rules.
+
+## Periods, dates and running trials
+- Only an event at or after `FROM`, and before `UNTIL`, begins an attempt. Either can be left out, and `FROM` has to be before `UNTIL`. An event after the period can still satisfy a later step, or be forbidden.
+- With `ASOF`, events after that time are ignored, and those exactly at it count.
+- `accounts` is still the size of the snapshot or group. An account that begins no attempt is a dropout of step 1.
+- With `ASOF`, each step from the second on has `pending=P lost=L` right after `dropped`. A dropout is pending if some events after `ASOF` could still take one of its attempts, begun by then, to that step. Otherwise it's lost. `DROPOUTS` has both kinds.
+- Any attempt will do, even one that's behind the account's furthest, or that has to repeat a step after a forbidden event. One whose limit ends exactly at `ASOF` has no time left.
+
+**For a rate that won't change later, end the period one limit before `ASOF`.** Every attempt has then run its course, so nobody is pending, and any later `ASOF` gives the same reply. With the example's events, and a limit of 14 days:
+
+```text
+FUNNEL settled UNTIL 2027-01-02T00:00:00Z ASOF 2027-01-16T00:00:00Z WITHIN 14d STEPS signup !cancel pay
+OK lines=2 accounts=4
+step=1 event=signup reached=2 dropped=2
+step=2 event=pay reached=1 dropped=1 pending=0 lost=1 from_previous=48h0m0s/48h0m0s/48h0m0s/48h0m0s from_start=48h0m0s/48h0m0s/48h0m0s/48h0m0s
+```
+
+So one of the two who signed up in the period paid. Divide by step 1's `reached`, and not by `accounts`, which grows as others sign up. Choose an `ASOF` that your export is complete up to, since events from before it that are loaded late can still change the rate.
 
 ## Size
-All events are held in memory. On a four-core machine, ten million events of a million accounts took 290 MB, a minute to load and 3 s to restart. A three-step funnel over them took 1.4 s, and a 32-step one 3 s. A saved funnel takes 16 bytes for each account, and a group 4. Set `STET_MEMORY` to a number of bytes to limit the server's memory.
+All events are held in memory. On a four-core machine, ten million events of a million accounts took 290 MB, a minute to load and 3 s to restart. A three-step funnel over them took 1.4 s, and a 32-step one 3 s. A saved funnel takes 9 bytes for each account, and a group 4. Set `STET_MEMORY` to a number of bytes to limit the server's memory.
+
+**Loads may fill memory, and leave none for funnels.** With 100 MB and six events for each account, a three-step funnel was refused from 2.1 million events on, and loads only at 3 million. Events can't be removed, so then only a restart with more memory helps.
 
 ## What's proved, and what isn't
 The proofs start from a parsed request, and stop where a reply's numbers and names are written as text. They cover the calls that return, so they don't rule out a panic or running out of memory. They take the store's word for what its tables do, and that it keeps what it has confirmed.
@@ -100,21 +122,23 @@ The proofs start from a parsed request, and stop where a reply's numbers and nam
 - Both rest on how events and names are numbered. That's proved of an empty store and of every change, but isn't checked of the data that's read at startup.
 
 **Funnels**
-- A funnel keeps its limit and its steps, and each step takes and forbids just the events that it names.
+- A funnel keeps its limit, its period, its date and its steps, and each step takes and forbids just the events that it names.
 - Every account that it's run over counts once, at the furthest step of any of its attempts.
-- That attempt's events are in order, within the limit, and have no forbidden event between them. No event satisfies two of its steps.
+- That attempt begins in the period. Its events are in order, within the limit and no later than `ASOF`, and have no forbidden event between them. No event satisfies two of its steps.
 - Those who continued and those who dropped out add up exactly to the previous step's count. Each survivor of the previous step is in just one of the two groups, and the counts are those groups' sizes.
+- After step 1, a dropout is lost exactly when no events after `ASOF` could take any attempt that it has begun to that step. That includes events whose names nobody has had yet, and takes it that there's time after any `ASOF`.
+- Pending and lost add up exactly to dropped. Each dropout is in just one of the two groups, and the counts are their sizes. Which of a reply's lines show them is only tested.
 - Each step after the first has one `from_previous` and one `from_start` time for each account that reached it, taken from that same attempt. The four figures are the shortest, median, 90th percentile and longest of them. They're in order, and between zero and the limit. Which of several equally far attempts is timed is only tested.
 
 **Commands**
 - `FUNNEL` runs on the session's own snapshot, over just the named group or else all of the snapshot's accounts, and keeps the result that it reports.
-- `SAVE` keeps exactly the survivors, dropouts or intersection that was asked for, and replies with its size.
+- `SAVE` keeps exactly the survivors, dropouts, pending accounts, lost accounts or intersection that was asked for, and replies with its size.
 - `PAGE` has just the named group's accounts from its offset up to its limit, by their own names, and the next page begins where it ends.
 - Only `SNAPSHOT` changes a session's snapshot, `FORGET` frees its name, and no command changes what's saved under another name.
-- A refused command leaves the session as it was. One that lacks a snapshot, a name, a step or room in the session, or whose name is taken, is always refused, and any other can only get `full` or `down`. That it's normally accepted is only tested.
+- A refused command leaves the session as it was. One that lacks a snapshot, a name, a step or room in the session, whose name is taken, or that asks for pending or lost accounts at step 1 or with no `ASOF`, is always refused, and any other can only get `full` or `down`. That it's normally accepted is only tested.
 
 **Checked at run time:** a history is in order of time, and no group has an account twice.
 
-**Only tested:** parsing, the text of replies, which code a refusal gets, `LIST`, the order in which accounts are listed, the limits and timeouts, that a session survives a shortage of memory, that each connection has its own session and sees the latest saved events, and that batches survive crashes, full disks, races and retries. Random sessions are compared with a slow model in src/model.tests, and the scripts in test/ try the built server at its limits.
+**Only tested:** parsing, which includes refusing bad times and clauses, the text of replies, that a rate is settled one limit after its period, which code a refusal gets, `LIST`, the order in which accounts are listed, the limits and timeouts, that a session survives a shortage of memory, that each connection has its own session and sees the latest saved events, and that batches survive crashes, full disks, races and retries. Random sessions are compared with a slow model in src/model.tests, and the scripts in test/ try the built server at its limits.
 
 **Neither proved nor tested:** the reply to a computation or a load that a shutdown stops partway.

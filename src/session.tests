@@ -287,6 +287,14 @@ test "a date long after the last event leaves accounts pending only if the limit
   ).ends_with("reached=0 dropped=7 {split}")
 }
 
+test "a period that ends one limit before the date has nobody pending, and stays as it is" {
+  var client = client_in_january()
+  until = Moment.from_seconds(1_798_761_600) + 24h * each(0..20) + each(0s, 1us)  // from January 1
+  settled = client.send("FUNNEL f UNTIL {until} ASOF {until + 14 * 24h} {paying}")
+  expect settled.count("pending=0 ") == 2
+  expect client.send("FUNNEL later UNTIL {until} ASOF 2028-01-01T00:00:00Z {paying}") == settled
+}
+
 // It has saved the funnel a, and that funnel's last step as the groups nudge and gone.
 fn client_with_split() -> Client {
   var client = client_in_january()
