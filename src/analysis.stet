@@ -10,6 +10,9 @@ import ./timing { journey_of, Timings }
 pub data Answer { outcome: Frozen<Outcome>, timings: ProofOnly<Timings>, reply: Text }
 
 fn resolve(state: State, snapshot: Snapshot, definition: Definition) -> Funnel {
+  // `answer` shares this function with its claims, so they rest on this one.
+  claim identical(result, definition.resolve(name => state.kind_of(snapshot, name)))
+
   definition.resolve(name => state.kind_of(snapshot, name))
 }
 
