@@ -1,7 +1,7 @@
 # Notes
 
 ## Open questions
-None.
+- The ticket calls `LATEST` the time of the newest event "that has been loaded". Is it right that this leaves out events loaded since the session's `SNAPSHOT`? It does, since otherwise another client's load would change a snapshot's answers, against rule 5.
 
 ## Rules that must always hold
 1. Each account counts once, at the furthest step that any of its attempts reached.
@@ -13,6 +13,8 @@ None.
 7. If there's no memory for my request, it's refused, and I keep my session.
 8. Nobody is written off too soon, or chased in vain. A dropout is lost exactly when no events after `ASOF` could take any attempt that it has begun to that step.
 9. Pending and lost add up exactly to dropped. Each dropout is in just one of the two groups, and the counts are their sizes.
+10. A funnel with `ASOF LATEST` has the same steps' lines and groups as one with the reported time written out.
+11. `ASOF LATEST` hides nothing. `reached`, `dropped` and the times are those of the same funnel with no `ASOF`.
 
 ## Other rules
 - Of two events at the same instant, the one that was loaded first comes first. So if times are in whole seconds and an export isn't in order, an account that took two steps in one second can count as a dropout.
@@ -26,8 +28,10 @@ None.
 - Of attempts that got equally far, the one that got there first is timed. Of those that got there at the same event, it's the one that began last, with its middle steps at their earliest.
 - A repeat of step 1 is a new attempt, and only if it's in the period. So an account that's lost may still get through later by beginning again, and one whose only attempt met a forbidden event before step 2 is lost at once.
 - Several steps can be taken at one instant, so an attempt with a microsecond left is pending however many steps it lacks.
-- `ASOF` may be any time, and isn't compared with the clock or the newest event. One that's after the export's end takes it that nothing happened in between. Even the last instant of the year 9999 is taken to have time after it.
-- Every word after `STEPS` is a step, even `FROM`, `UNTIL`, `ASOF` or a time, since events may have those names.
+- A time that's written after `ASOF` may be any time, and isn't compared with the clock or the newest event. One that's after the export's end takes it that nothing happened in between. Even the last instant of the year 9999 is taken to have time after it.
+- `LATEST` is the time of the newest event in the session's snapshot. If that was opened with no events, `ASOF LATEST` gets `ERR missing` until the next `SNAPSHOT`, whatever has been loaded since.
+- A funnel with `ASOF LATEST` is only told that there are no events if nothing else is wrong with it, such as a taken name or a missing group. An empty group still gets the snapshot's date.
+- Every word after `STEPS` is a step, even `FROM`, `UNTIL`, `ASOF`, `LATEST` or a time, since events may have those names.
 - A `SAVE` whose name is taken or whose funnel is missing is told that first, even if it also asks for `PENDING` or `LOST` at step 1.
 - A percentile is a time that some account took, so the median of two is the shorter. Step 1, and a step that nobody reached, have no times.
 - Names are compared byte for byte, so a byte order mark from the top of a file makes a different account. An event's name can't begin with `!` or contain `|`.
