@@ -260,6 +260,18 @@ pub fn State.history(self, snapshot: Snapshot, account: AccountId) -> History {
   History { events: occurrences }
 }
 
+// The time of the snapshot's newest event, or none if it has no events. This reads every event,
+// since an index by time would cost memory for each of them.
+pub fn State.latest_time(self, snapshot: Snapshot) -> Moment? {
+  var latest: Moment? = none
+  for row in @events.all() {
+    (_, time, number) = row.key()
+    if number < snapshot.event_count { latest = max(latest else time, time) }
+  }
+
+  latest
+}
+
 // Whatever has been loaded since a snapshot was opened, it's read as it was then.
 pub proof fn snapshot_is_fixed(then: State, now: State) {
   require now.extends(then)

@@ -25,6 +25,20 @@ test "a snapshot leaves out what's loaded later, even if it happened earlier" {
   expect state.kind_of(snapshot, "b") is none and state.kind_of(state.snapshot(), "b") == 1
 }
 
+test "a snapshot's latest time is its newest event's, in whatever order they were loaded" {
+  var state = State {}
+  empty = state.snapshot()
+  state.add_events([event("ann", -9, "a"), event("bo", -2, "b"), event("cy", -5, "a")])
+  state.add_events([event("bo", -7, "a"), event("di", -3, "c")])
+  snapshot = state.snapshot()
+  expect state.latest_time(snapshot) == Moment.from_seconds(-2)
+
+  state.add_events([event(each("ann", "bo", "ed"), 4, "a")])
+  expect state.latest_time(empty) is none
+  expect state.latest_time(snapshot) == Moment.from_seconds(-2)
+  expect state.latest_time(state.snapshot()) == Moment.from_seconds(4)
+}
+
 test "a batch's name can only be used again for the same events" {
   var state = State {}
   batch = [event("ann", 1, "a"), event("ann", 1, "b")]
