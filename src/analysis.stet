@@ -3,38 +3,64 @@ import ./definition { Definition }
 import ./funnel { Funnel }
 import ./group { Group }
 import ./outcome { Outcome }
+import ./rejection { Rejection }
 import ./report
 import ./state { Snapshot, snapshot_is_fixed, State }
 import ./timing { journey_of, Timings }
 
 pub data Answer { outcome: Frozen<Outcome>, timings: ProofOnly<Timings>, reply: Text }
 
+const no_latest: Rejection = Rejection {
+  code: :missing,
+  message: "ASOF LATEST needs a snapshot that has events",
+}
+
+// The time that a funnel is shown at, if it has ASOF.
+fn date_of(state: State, snapshot: Snapshot, definition: Definition) -> Moment? {
+  match try definition.as_of {
+    :written(time) => time
+    :latest => state.latest_time(snapshot) else fail no_latest
+  }
+}
+
 fn resolve(state: State, snapshot: Snapshot, definition: Definition) -> Funnel {
   // `answer` shares this function with its claims, so they rest on this one.
-  claim identical(result, definition.resolve(name => state.kind_of(snapshot, name)))
+  claim if succeeds {
+    date = date_of(state, snapshot, definition)
+    identical(result, definition.resolve(date, name => state.kind_of(snapshot, name)))
+  }
 
-  definition.resolve(name => state.kind_of(snapshot, name))
+  as_of = date_of(state, snapshot, definition)
+  definition.resolve(as_of, name => state.kind_of(snapshot, name))
 }
 
 pub fn answer(state: State, snapshot: Snapshot, among: Group, definition: Definition) -> Answer {
-  // Each of the group's accounts is counted and timed by the furthest attempt in its history.
-  spec written = resolve(state, snapshot, definition)
-  claim result.outcome.step_count == definition.steps.size
-  claim result.outcome.has_date == (definition.as_of is not none)
-  claim result.outcome.progress.size == among.accounts.size
-  claim result.outcome.is_timed_by(result.timings, definition.limit)
-  claim every i, account in among.accounts {
-    history = state.history(snapshot, account)
-    result.outcome.progress[i].account == account
-      and result.outcome.progress[i].is_pending == written.standing(history).is_pending
-      and result.timings.journeys[i] == journey_of(history, written.standing(history).furthest)
+  claim if succeeds {
+    result.outcome.step_count == definition.steps.size
+      and result.outcome.has_date == (definition.as_of is not none)
+      and result.outcome.progress.size == among.accounts.size
+      and result.outcome.is_timed_by(result.timings, definition.limit)
   }
 
-  claim result.reply == report.of_funnel(definition, result.outcome, result.timings)
+  // Each of the group's accounts is counted and timed by the furthest attempt in its history.
+  claim if succeeds {
+    written = resolve(state, snapshot, definition)
+    every i, account in among.accounts {
+      history = state.history(snapshot, account)
+      result.outcome.progress[i].account == account
+        and result.outcome.progress[i].is_pending == written.standing(history).is_pending
+        and result.timings.journeys[i] == journey_of(history, written.standing(history).furthest)
+    }
+  }
+
+  claim if succeeds {
+    date = date_of(state, snapshot, definition)
+    result.reply == report.of_funnel(definition, date, result.outcome, result.timings)
+  }
 
   funnel = resolve(state, snapshot, definition)
   (measured, timings) = outcome.measure(funnel, among, account => state.history(snapshot, account))
-  reply = report.of_funnel(definition, measured, timings)
+  reply = report.of_funnel(definition, funnel.as_of, measured, timings)
   Answer { outcome: Frozen.of(measured), timings: proof_only(timings), reply }
 }
 
@@ -59,8 +85,8 @@ pub proof fn answer_is_fixed(then: State, now: State, among: Group, definition: 
   snapshot_is_fixed(then, now)
   spec funnel = resolve(then, snapshot, definition)
   prove identical(resolve(now, snapshot, definition), funnel) by {
-    spec as_then = definition.resolve(name => then.kind_of(snapshot, name))
-    spec as_now = definition.resolve(name => now.kind_of(snapshot, name))
+    spec as_then = definition.resolve(funnel.as_of, name => then.kind_of(snapshot, name))
+    spec as_now = definition.resolve(funnel.as_of, name => now.kind_of(snapshot, name))
     prove identical(as_now, as_then)
   }
 

@@ -10,11 +10,14 @@ const max_names = 128
 
 pub data NamedStep { names: List<EventName>, forbidden_next: List<EventName> = [] }
 
+// What follows ASOF. `latest` stands for the time of the snapshot's newest event.
+pub type AsOf = written(Moment) | latest
+
 pub data Definition {
   steps: List<NamedStep>,
   limit: Duration,
   period: Period = Period {},
-  as_of: Moment? = none,
+  as_of: AsOf? = none,
 }
 
 // Parses a limit such as "14d", and words such as "signup !cancel invite|import pay".
@@ -46,10 +49,11 @@ fn parse_names(word: Str) -> List<EventName> {
   word.split('|').map(name => events.parse_event_name(name))
 }
 
-// `kind_of` returns none for a name that no event has, which therefore can't match or forbid any.
-pub fn Definition.resolve(self, kind_of: pure fn(Str) -> Kind?) -> Funnel {
+// `as_of` is the time that its ASOF stands for. `kind_of` returns none for a name that no event
+// has, which therefore can't match or forbid any.
+pub fn Definition.resolve(self, as_of: Moment?, kind_of: pure fn(Str) -> Kind?) -> Funnel {
   // The times and the steps are the same, and each step takes and forbids just what it names.
-  claim result.limit == @limit and result.period == @period and result.as_of == @as_of
+  claim result.limit == @limit and result.period == @period and result.as_of == as_of
   claim result.steps.size == @steps.size
   claim every i, step in @steps {
     every kind: Kind {
@@ -64,5 +68,5 @@ pub fn Definition.resolve(self, kind_of: pure fn(Str) -> Kind?) -> Funnel {
     forbidden_next: step.forbidden_next.filter_map(name => kind_of(name)),
   })
 
-  Funnel { steps, limit: @limit, period: @period, as_of: @as_of }
+  Funnel { steps, limit: @limit, period: @period, as_of }
 }

@@ -1,6 +1,6 @@
 // Parses the lines that a client sends. README.md describes the protocol.
 import time
-import ./definition { Definition }
+import ./definition { AsOf, Definition }
 import ./events { Event, Name, parse_event_name, parse_name }
 import ./funnel { Period }
 import ./rejection { bad, Rejection }
@@ -78,7 +78,7 @@ fn parse_funnel(name: Str, words: [Str]) -> Command {
   :funnel(parse_name(name), among.map(parse_name), Definition {
     ..definition.parse(limit, words[at + 3..]),
     period: parse_period(from, until),
-    as_of: as_of.map(parse_time),
+    as_of: as_of.map(parse_as_of),
   })
 }
 
@@ -99,9 +99,13 @@ fn parse_period(from: Str?, until: Str?) -> Period {
   period
 }
 
+fn parse_as_of(word: Str) -> AsOf {
+  if word == "LATEST" { :latest } else { :written(parse_time(word)) }
+}
+
 const usages: List<Text> = [
   "SNAPSHOT",
-  "FUNNEL NAME [AMONG GROUP] [FROM TIME] [UNTIL TIME] [ASOF TIME] WITHIN LIMIT STEPS STEP...",
+  "FUNNEL NAME [AMONG GROUP] [FROM TIME] [UNTIL TIME] [ASOF TIME|LATEST] WITHIN LIMIT STEPS STEP...",
   "SAVE NAME SURVIVORS|DROPOUTS|PENDING|LOST FUNNEL STEP, or SAVE NAME INTERSECT GROUP GROUP",
   "PAGE GROUP OFFSET LIMIT",
   "LIST",

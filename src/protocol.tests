@@ -20,6 +20,8 @@ test "a funnel's clauses come once each and in order, and its period isn't empty
     "UNTIL soon",
     "ASOF 2027-02-30T00:00:00Z",
     "ASOF {late} ASOF {late}",
+    "ASOF LATEST ASOF {late}",
+    "ASOF LATEST UNTIL {late}",
     "ASOF {late} UNTIL {late}",
     "FROM {early} FROM {early}",
     "UNTIL {late} UNTIL {late}",
@@ -42,6 +44,24 @@ test "a funnel that's cut short anywhere is rejected" {
 test "a funnel, a group or an event can have a keyword as its name" {
   expect parse_request("FUNNEL FROM AMONG UNTIL WITHIN 1h STEPS FROM {early}")
     == :command(:funnel("FROM", "UNTIL", definition.parse("1h", ["FROM", early])))
+}
+
+test "LATEST is only a time after ASOF, and in capitals" {
+  clause = each("FROM LATEST", "UNTIL LATEST", "ASOF latest", "ASOF Latest", "LATEST")
+  expect parse_request("FUNNEL x {clause} WITHIN 14d STEPS signup invite pay") fails Rejection {
+    code: :bad,
+    ..,
+  }
+
+  expect parse_event("ann LATEST view") fails Rejection { code: :bad, .. }
+}
+
+test "LATEST can name a funnel, a group, an event or an account" {
+  expected = Definition { ..definition.parse("1h", ["ASOF", "LATEST"]), as_of: :latest }
+  expect parse_request("FUNNEL LATEST AMONG LATEST ASOF LATEST WITHIN 1h STEPS ASOF LATEST")
+    == :command(:funnel("LATEST", "LATEST", expected))
+  expect parse_event("LATEST 1970-01-01T00:00:00Z LATEST")
+    == Event { account: "LATEST", time: Moment.epoch(), name: "LATEST" }
 }
 
 test "anything else isn't a command" {

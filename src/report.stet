@@ -1,6 +1,6 @@
 // Writes the replies that have several lines.
 import time
-import ./definition { Definition }
+import ./definition { Definition, NamedStep }
 import ./outcome { Outcome }
 import ./timing { Spread, Timings }
 
@@ -16,12 +16,27 @@ pub fn of_page(names: [Text], total: Size, next: Size?) -> Text {
   listing("accounts={total} next={next_text}", names)
 }
 
-pub fn of_funnel(definition: Definition, outcome: Outcome, timings: Timings) -> Text {
+// `as_of` is the funnel's date, which is only shown if the server found it.
+pub fn of_funnel(
+  definition: Definition,
+  as_of: Moment?,
+  outcome: Outcome,
+  timings: Timings,
+) -> Text {
   // So `times_fit_counts` holds of every report.
   proved require outcome.is_timed_by(timings, definition.limit)
 
+  var summary = "accounts={outcome.progress.size}"
+  if definition.as_of is some(:latest) and as_of is some(found) {
+    summary.add(" asof={time.format(found)}")
+  }
+
+  listing(summary, step_lines(definition.steps, outcome, timings))
+}
+
+fn step_lines(steps: [NamedStep], outcome: Outcome, timings: Timings) -> List<Text> {
   var lines = List<Text>()
-  for index, step in definition.steps {
+  for index, step in steps {
     counts = outcome.counts(index + 1)
     var line = "step={index + 1} event={step.names.join("|")}"
     line.add(" reached={counts.reached} dropped={counts.dropped}")
@@ -38,7 +53,7 @@ pub fn of_funnel(definition: Definition, outcome: Outcome, timings: Timings) -> 
     lines.push(line)
   }
 
-  listing("accounts={outcome.progress.size}", lines)
+  lines
 }
 
 fn spread_text(spread: Spread) -> Text {
