@@ -85,9 +85,13 @@ data ModelResult { account: Text, times: List<Int>, is_pending: Bool }
 
 fn accounts_of(results: [ModelResult]) -> List<Text> { results.map(it => copy it.account) }
 
-fn expected_report(funnel: ModelFunnel, results: [ModelResult]) -> Text {
+fn expected_report(funnel: ModelFunnel, is_latest: Bool, results: [ModelResult]) -> Text {
   times = results.map(it => copy it.times)
   var report = "OK lines={funnel.steps.size} accounts={times.size}"
+  if is_latest and funnel.as_of is some(second) {
+    report.add(" asof=1970-01-01T00:00:{second.zero_pad(2)}.000Z")
+  }
+
   for i, step in funnel.steps {
     reached = times.filter(it => it.size > i)
     report.add("\nstep={i + 1} event={step.names.join("|")} reached={reached.size}")
@@ -121,12 +125,12 @@ fn Trial.send(edit self, line: Str) -> Text {
 
 fn Trial.event_name(edit self) -> Text { "e{@rng.below(4)}" }
 
-fn Trial.load(edit self) {
+fn Trial.load(edit self, max_size: Int = 40) {
   // The first batches have fewer names, so a funnel may name an event that's newer than its
   // snapshot.
   name_count = min(2 + @loaded.size / 15, 4)
   var batch = List<ModelEvent>()
-  for _ in 0..=@rng.below(40) {
+  for _ in 0..=@rng.below(max_size) {
     batch.push(ModelEvent {
       account: "u{@rng.below(14)}",
       second: @rng.below(12),
@@ -171,7 +175,7 @@ fn clause(keyword: Str, second: Int?) -> Text {
   if second is some(given) { " {keyword} {Moment.from_seconds(given)}" } else { "" }
 }
 
-fn Trial.run_funnel(edit self) {
+fn Trial.run_funnel(edit self, is_latest: Bool = false) {
   var steps = List<ModelStep>(), words = ""
   for i in 0..=@rng.below(4) {
     var step = ModelStep { forbidden: [], names: [] }
@@ -190,9 +194,10 @@ fn Trial.run_funnel(edit self) {
   limit = @rng.below(10)
   from = @maybe_second(-1)
   until = @maybe_second((from else -1) + 1)
-  as_of = @maybe_second(-1)
+  as_of = if is_latest { @snapshot.map(it => it.second).max() } else { @maybe_second(-1) }
   funnel = ModelFunnel { steps, limit, from, until, as_of }
-  dates = clause("FROM", from) + clause("UNTIL", until) + clause("ASOF", as_of)
+  date: Text = if is_latest { " ASOF LATEST" } else { clause("ASOF", as_of) }
+  dates = clause("FROM", from) + clause("UNTIL", until) + date
 
   chosen = @rng.below(2 * @groups.size + 1)
   among: Text = if chosen < @groups.size { "AMONG g{chosen}" } else { "" }
@@ -203,8 +208,13 @@ fn Trial.run_funnel(edit self) {
     is_pending: is_pending(@snapshot, account, funnel),
   })
 
-  expect @send("FUNNEL f {among}{dates} WITHIN {limit}s STEPS{words}")
-    == expected_report(funnel, results)
+  request = "FUNNEL f {among}{dates} WITHIN {limit}s STEPS{words}"
+  if is_latest and @snapshot.is_empty() {
+    expect @send(request) fails Rejection { code: :missing, .. }
+    return
+  }
+
+  expect @send(request) == expected_report(funnel, is_latest, results)
 
   step = 1 + @rng.below(steps.size)
   dropouts = results.filter(it => it.times.size == step - 1)
@@ -238,6 +248,21 @@ test "a session's replies are the model's" {
       1 => trial.open_snapshot()
       2 => trial.intersect()
       else => trial.run_funnel()
+    }
+  }
+}
+
+// The batches are small, so that the newest event is often one account's alone, and often newer
+// than the snapshot.
+test "a session's replies to ASOF LATEST are the model's" {
+  var trial = Trial { rng: random.new(each(0..100)) }
+  trial.open_snapshot()
+  trial.run_funnel(is_latest: true)
+  for _ in 0..30 {
+    match trial.rng.below(3) {
+      0 => trial.load(max_size: 6)
+      1 => trial.open_snapshot()
+      else => trial.run_funnel(is_latest: true)
     }
   }
 }

@@ -52,6 +52,14 @@ fn analyze() {
     check_equal(analyst.send("SAVE l{limit} LOST d{limit} 32")[0], "OK accounts={lost}")
   }
 
+  // The newest events come seven minutes after the last step.
+  latest = analyst.send("FUNNEL latest ASOF LATEST WITHIN 39m STEPS {steps.join(" ")}")
+  check_equal(latest[0], "OK lines=32 accounts={account_count} asof=2027-01-01T00:39:00.000Z")
+  check_equal(
+    latest[32],
+    "step=32 event={steps[31]} reached=5000 dropped=625 pending=625 lost=0 {times}",
+  )
+
   first = analyst.send("PAGE both 0 2500")
   second = analyst.send("PAGE both 2500 2500")
   check_equal(first[0], "OK lines=2500 accounts=5000 next=2500")
