@@ -15,8 +15,24 @@ const no_latest: Rejection = Rejection {
   message: "ASOF LATEST needs a snapshot that has events",
 }
 
+// Whether the funnel asks for the time of the newest event, and there isn't one.
+pub spec fn lacks_date(state: State, snapshot: Snapshot, definition: Definition) -> Bool {
+  definition.as_of is some(:latest) and state.latest_time(snapshot) is none
+}
+
 // The time that a funnel is shown at, if it has ASOF.
 fn date_of(state: State, snapshot: Snapshot, definition: Definition) -> Moment? {
+  // `answer` shares this function with its claims too.
+  claim match definition.as_of {
+    none => succeeds and result is none
+    some(:written(time)) => succeeds and result == time
+    some(:latest) => if state.latest_time(snapshot) is some(time) {
+      succeeds and result == time
+    } else {
+      fails Rejection { code: :missing, .. }
+    }
+  }
+
   match try definition.as_of {
     :written(time) => time
     :latest => state.latest_time(snapshot) else fail no_latest
@@ -35,6 +51,7 @@ fn resolve(state: State, snapshot: Snapshot, definition: Definition) -> Funnel {
 }
 
 pub fn answer(state: State, snapshot: Snapshot, among: Group, definition: Definition) -> Answer {
+  claim fails == lacks_date(state, snapshot, definition)
   claim if succeeds {
     result.outcome.step_count == definition.steps.size
       and result.outcome.has_date == (definition.as_of is not none)

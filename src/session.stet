@@ -36,7 +36,7 @@ pub fn Session.run(edit self, state: Frozen<State>, command: Command) -> Frozen<
   // A refusal changes nothing. A command that's in order can only be refused as `full` or `down`,
   // and any other is always refused.
   claim if fails { identical(self, old self) }
-  claim if (old self).accepts(command) {
+  claim if (old self).accepts(state, command) {
     succeeds or fails Rejection { code: :full | :down, .. }
   } else {
     fails
@@ -231,10 +231,11 @@ spec fn is_target(command: Command, name: Str) -> Bool {
   }
 }
 
-spec fn Session.accepts(self, command: Command) -> Bool {
+spec fn Session.accepts(self, state: State, command: Command) -> Bool {
   match command {
     :snapshot | :list => true
-    :funnel(name, among, _) => @snapshot is not none
+    :funnel(name, among, definition) => @snapshot is some(snapshot)
+      and not analysis.lacks_date(state, snapshot, definition)
       and @has_room_for(name)
       and if among is some(chosen) { @has_group(chosen) }
     :save(name, selection) => @has_room_for(name) and @can_select(selection)

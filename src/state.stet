@@ -260,11 +260,35 @@ pub fn State.history(self, snapshot: Snapshot, account: AccountId) -> History {
   History { events: occurrences }
 }
 
+// Whether there's an event with this key, of any account, that the snapshot shows.
+spec fn State.has_in(self, snapshot: Snapshot, key: EventKey) -> Bool {
+  @events.has(key) and snapshot.shows(key.0, key)
+}
+
 // The time of the snapshot's newest event, or none if it has no events. This reads every event,
 // since an index by time would cost memory for each of them.
 pub fn State.latest_time(self, snapshot: Snapshot) -> Moment? {
+  // None of the snapshot's events is later, and one of them is at that time.
+  claim every key: EventKey {
+    if @has_in(snapshot, key) { result is some(time) and key.1 <= time }
+  }
+
+  claim if result is some(time) {
+    any key: EventKey { @has_in(snapshot, key) and key.1 == time }
+  }
+
   var latest: Moment? = none
   for row in @events.all() {
+    invariant every key: EventKey {
+      if @has_in(snapshot, key) and not _rest.rows_left().has(key) {
+        latest is some(time) and key.1 <= time
+      }
+    }
+
+    invariant if latest is some(time) {
+      any key: EventKey { @has_in(snapshot, key) and key.1 == time }
+    }
+
     (_, time, number) = row.key()
     if number < snapshot.event_count { latest = max(latest else time, time) }
   }
@@ -284,6 +308,7 @@ pub proof fn snapshot_is_fixed(then: State, now: State) {
   }
 
   claim every name: Text { now.kind_of(snapshot, name) == then.kind_of(snapshot, name) }
+  claim now.latest_time(snapshot) == then.latest_time(snapshot)
   claim if now.is_valid() {
     every account: AccountId {
       if then.account_name(account) returns name and now.account_name(account) returns later {
