@@ -1,4 +1,5 @@
 // Runs a funnel, as a client wrote it, on the events in a snapshot.
+import time
 import ./definition { Definition }
 import ./funnel { Funnel }
 import ./group { Group }
@@ -25,16 +26,16 @@ fn date_of(state: State, snapshot: Snapshot, definition: Definition) -> Moment? 
   // `answer` shares this function with its claims too.
   claim match definition.as_of {
     none => succeeds and result is none
-    some(:written(time)) => succeeds and result == time
-    some(:latest) => if state.latest_time(snapshot) is some(time) {
-      succeeds and result == time
+    some(:written(date)) => succeeds and result == date
+    some(:latest) => if state.latest_time(snapshot) is some(date) {
+      succeeds and result == date
     } else {
       fails Rejection { code: :missing, .. }
     }
   }
 
   match try definition.as_of {
-    :written(time) => time
+    :written(date) => date
     :latest => state.latest_time(snapshot) else fail no_latest
   }
 }
@@ -122,4 +123,39 @@ pub proof fn answer_is_fixed(then: State, now: State, among: Group, definition: 
   }
 
   timing.journeys_decide(later.timings, first.timings)
+}
+
+// ASOF LATEST reports a time, and has the same steps' lines and groups as that time written out.
+pub proof fn latest_is_as_written(
+  state: State,
+  snapshot: Snapshot,
+  among: Group,
+  definition: Definition,
+  date: Moment,
+) {
+  require definition.as_of is some(:latest) and state.latest_time(snapshot) == date
+
+  spec dated = Definition { ..definition, as_of: :written(date) }
+
+  require answer(state, snapshot, among, definition) returns _
+  require answer(state, snapshot, among, dated) returns _
+  require every account in among.accounts { state.history(snapshot, account) returns _ }
+
+  spec latest = answer(state, snapshot, among, definition)
+  spec written = answer(state, snapshot, among, dated)
+  claim latest.outcome == written.outcome
+
+  spec lines = report.step_lines(definition.steps, written.outcome, written.timings)
+  claim written.reply == report.listing("accounts={among.accounts.size}", lines)
+  claim latest.reply
+    == report.listing("accounts={among.accounts.size} asof={time.format(date)}", lines)
+
+  spec funnel = resolve(state, snapshot, dated)
+  prove identical(resolve(state, snapshot, definition), funnel)
+  prove every i in 0..among.accounts.size {
+    latest.timings.journeys[i] == written.timings.journeys[i]
+      and latest.outcome.progress[i] == written.outcome.progress[i]
+  }
+
+  timing.journeys_decide(latest.timings, written.timings)
 }

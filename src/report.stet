@@ -34,7 +34,7 @@ pub fn of_funnel(
   listing(summary, step_lines(definition.steps, outcome, timings))
 }
 
-fn step_lines(steps: [NamedStep], outcome: Outcome, timings: Timings) -> List<Text> {
+pub fn step_lines(steps: [NamedStep], outcome: Outcome, timings: Timings) -> List<Text> {
   var lines = List<Text>()
   for index, step in steps {
     counts = outcome.counts(index + 1)
