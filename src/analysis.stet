@@ -1,12 +1,12 @@
 // Runs a funnel, as a client wrote it, on the events in a snapshot.
 import time
 import ./definition { Definition }
-import ./funnel { Funnel }
+import ./funnel { Funnel, late_date_hides_nothing }
 import ./group { Group }
 import ./outcome { Outcome }
 import ./rejection { Rejection }
 import ./report
-import ./state { Snapshot, snapshot_is_fixed, State }
+import ./state { nothing_is_after_latest, Snapshot, snapshot_is_fixed, State }
 import ./timing { journey_of, Timings }
 
 pub data Answer { outcome: Frozen<Outcome>, timings: ProofOnly<Timings>, reply: Text }
@@ -158,4 +158,37 @@ pub proof fn latest_is_as_written(
   }
 
   timing.journeys_decide(latest.timings, written.timings)
+}
+
+// ASOF LATEST hides nothing: each account gets as far as it does with no ASOF, at the same times.
+pub proof fn latest_hides_nothing(
+  state: State,
+  snapshot: Snapshot,
+  among: Group,
+  definition: Definition,
+) {
+  require definition.as_of is some(:latest)
+
+  spec undated = Definition { ..definition, as_of: none }
+
+  require answer(state, snapshot, among, definition) returns _
+  require answer(state, snapshot, among, undated) returns _
+  require every account in among.accounts { state.history(snapshot, account) returns _ }
+
+  spec latest = answer(state, snapshot, among, definition)
+  spec whole = answer(state, snapshot, among, undated)
+  claim every step: Size { latest.outcome.counts(step) == whole.outcome.counts(step) }
+  claim identical(latest.timings, whole.timings)
+
+  spec dated_funnel = resolve(state, snapshot, definition)
+  prove identical(resolve(state, snapshot, undated), Funnel { ..dated_funnel, as_of: none })
+  prove every i, account in among.accounts {
+    latest.timings.journeys[i] == whole.timings.journeys[i]
+      and latest.outcome.progress[i].reached == whole.outcome.progress[i].reached
+  } by {
+    nothing_is_after_latest(state, snapshot, account)
+    late_date_hides_nothing(dated_funnel, state.history(snapshot, account))
+  }
+
+  timing.journeys_decide(latest.timings, whole.timings)
 }

@@ -102,6 +102,9 @@ pub fn Funnel.standing(self, history: History) -> Standing {
     == (result.furthest.size < @steps.size
       and any rival: List<Size> { @is_running(history, rival) })
 
+  // Which attempt it is depends on the date only through the events that have happened by then.
+  claim result.furthest == @furthest_after(history, history.size_at(@as_of))
+
   // open[n] has taken n steps and met no forbidden event since, or is empty if no attempt has. Of
   // all such attempts it began last, so it has the most time left, and the others can be forgotten.
   var open = List.filled(@steps.size + 1, Attempt()), furthest = Attempt()
@@ -114,8 +117,14 @@ pub fn Funnel.standing(self, history: History) -> Standing {
     }
 
     invariant every rival: List<Size> { @covers(open, history, rival, at) }
+    invariant furthest == @furthest_after(history, at)
+    invariant every taken, attempt in open { attempt == @open_after(history, at, taken) }
 
-    if furthest.size == @steps.size { break }
+    if furthest.size == @steps.size {
+      proof finished_stays(self, history, at, history.size_at(@as_of))
+      break
+    }
+
     spec before = open
     @advance(edit open, history, at)
     proof stay_open(self, before, open, history, at)
@@ -267,4 +276,15 @@ pub proof fn nobody_is_chased_in_vain(funnel: Funnel, later: Funnel, history: Hi
   } by {
     running_can_finish(funnel, later, history, running, standing.furthest.size)
   }
+}
+
+// A date that no event is after changes neither how far the account got nor which attempt is timed.
+pub proof fn late_date_hides_nothing(funnel: Funnel, history: History) {
+  require every event in history.events { has_happened(event, funnel.as_of) }
+
+  spec undated = Funnel { ..funnel, as_of: none }
+  claim funnel.standing(history).furthest == undated.standing(history).furthest
+
+  prove history.size_at(funnel.as_of) == history.events.size
+  furthest_ignores_date(funnel, history, history.events.size)
 }

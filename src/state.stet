@@ -296,6 +296,14 @@ pub fn State.latest_time(self, snapshot: Snapshot) -> Moment? {
   latest
 }
 
+pub proof fn nothing_is_after_latest(state: State, snapshot: Snapshot, account: AccountId) {
+  claim every event in state.history(snapshot, account).events {
+    state.latest_time(snapshot) is some(time) and event.time <= time
+  }
+
+  rows_are_all_shown(state, snapshot, account)
+}
+
 // Whatever has been loaded since a snapshot was opened, it's read as it was then.
 pub proof fn snapshot_is_fixed(then: State, now: State) {
   require now.extends(then)

@@ -31,21 +31,30 @@ spec fn Funnel.covers(self, open: [Attempt], history: History, rival: [Size], en
 
 // What open[taken + 1] becomes after the event at `at`.
 spec fn Funnel.next_open(self, open: [Attempt], history: History, at: Size, taken: Int) -> [Size] {
-  events = history.events
-  if not (0 <= taken < @steps.size and taken + 1 < open.size and at < events.size) { return [] }
-  kept: [Size] = if @steps[taken].forbidden_next.has(events[at].kind) {
-    []
-  } else {
-    open[taken + 1]
-  }
+  if not (0 <= taken and taken + 1 < open.size) { return [] }
+  @next_attempt(open[taken], open[taken + 1], history, at, taken)
+}
 
-  start = open[taken].first() else at
-  continues = open[taken].size == taken
+// The same, where `behind` is open[taken] and `current` is open[taken + 1].
+spec fn Funnel.next_attempt(
+  self,
+  behind: [Size],
+  current: [Size],
+  history: History,
+  at: Int,
+  taken: Int,
+) -> [Size] {
+  events = history.events
+  if not (0 <= taken < @steps.size and 0 <= at < events.size) { return [] }
+  kept: [Size] = if @steps[taken].forbidden_next.has(events[at].kind) { [] } else { current }
+
+  start = behind.first() else at
+  continues = behind.size == taken
     and @steps[taken].kinds.has(events[at].kind)
     and (taken > 0 or @period.has(events[at].time))
     and start < events.size
     and events[at].time - events[start].time <= @limit
-  if continues and (kept.is_empty() or kept[0] < start) { open[taken] + [at] } else { kept }
+  if continues and (kept.is_empty() or kept[0] < start) { behind + [at] } else { kept }
 }
 
 spec fn Funnel.has_advanced(
@@ -77,4 +86,46 @@ proof fn stay_open(
   require at < history.events.size and funnel.are_open(before, history, at)
   require funnel.has_advanced(before, after, history, at)
   claim funnel.are_open(after, history, at + 1)
+}
+
+// What open[taken] is after the first `end` events.
+spec fn Funnel.open_after(self, history: History, end: Int, taken: Int) -> [Size] {
+  if end <= 0 or taken <= 0 { return [] }
+  behind = @open_after(history, end - 1, taken - 1)
+  @next_attempt(behind, @open_after(history, end - 1, taken), history, end - 1, taken - 1)
+}
+
+// What `furthest` is after the first `end` events.
+spec fn Funnel.furthest_after(self, history: History, end: Int) -> [Size] {
+  if end <= 0 { return [] }
+  before = @furthest_after(history, end - 1)
+  next = @open_after(history, end, before.size + 1)
+  if before.size >= @steps.size or next.is_empty() { before } else { next }
+}
+
+proof fn open_ignores_date(funnel: Funnel, history: History, end: Int, taken: Int) {
+  claim funnel.open_after(history, end, taken)
+    == Funnel { ..funnel, as_of: none }.open_after(history, end, taken)
+
+  if end > 0 and taken > 0 {
+    open_ignores_date(funnel, history, end - 1, taken - 1)
+    open_ignores_date(funnel, history, end - 1, taken)
+  }
+}
+
+proof fn furthest_ignores_date(funnel: Funnel, history: History, end: Int) {
+  claim funnel.furthest_after(history, end)
+    == Funnel { ..funnel, as_of: none }.furthest_after(history, end)
+
+  if end > 0 {
+    furthest_ignores_date(funnel, history, end - 1)
+    open_ignores_date(funnel, history, end, funnel.furthest_after(history, end - 1).size + 1)
+  }
+}
+
+proof fn finished_stays(funnel: Funnel, history: History, at: Int, end: Int) {
+  require 0 <= at <= end and funnel.furthest_after(history, at).size == funnel.steps.size
+  claim funnel.furthest_after(history, end) == funnel.furthest_after(history, at)
+
+  if at < end { finished_stays(funnel, history, at, end - 1) }
 }
