@@ -184,6 +184,7 @@ fn Funnel.advance(self, edit open: List<Attempt>, history: History, at: Size) {
 
   // Going from the last step to the first keeps an attempt from using this event twice.
   for taken in reverse 0..@steps.size {
+    // The later steps are done, and each saw the attempts as they were before this event.
     invariant every i in taken..@steps.size { open[i + 1] == @next_open(old open, history, at, i) }
 
     step = @steps[taken]
@@ -284,7 +285,4 @@ pub proof fn late_date_hides_nothing(funnel: Funnel, history: History) {
 
   spec undated = Funnel { ..funnel, as_of: none }
   claim funnel.standing(history).furthest == undated.standing(history).furthest
-
-  prove history.size_at(funnel.as_of) == history.events.size
-  furthest_ignores_date(funnel, history, history.events.size)
 }

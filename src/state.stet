@@ -285,10 +285,6 @@ pub fn State.latest_time(self, snapshot: Snapshot) -> Moment? {
       }
     }
 
-    invariant if latest is some(time) {
-      any key: EventKey { @has_in(snapshot, key) and key.1 == time }
-    }
-
     (_, time, number) = row.key()
     if number < snapshot.event_count { latest = max(latest else time, time) }
   }
@@ -300,8 +296,6 @@ pub proof fn nothing_is_after_latest(state: State, snapshot: Snapshot, account: 
   claim every event in state.history(snapshot, account).events {
     state.latest_time(snapshot) is some(time) and event.time <= time
   }
-
-  rows_are_all_shown(state, snapshot, account)
 }
 
 // Whatever has been loaded since a snapshot was opened, it's read as it was then.

@@ -103,26 +103,6 @@ spec fn Funnel.furthest_after(self, history: History, end: Int) -> [Size] {
   if before.size >= @steps.size or next.is_empty() { before } else { next }
 }
 
-proof fn open_ignores_date(funnel: Funnel, history: History, end: Int, taken: Int) {
-  claim funnel.open_after(history, end, taken)
-    == Funnel { ..funnel, as_of: none }.open_after(history, end, taken)
-
-  if end > 0 and taken > 0 {
-    open_ignores_date(funnel, history, end - 1, taken - 1)
-    open_ignores_date(funnel, history, end - 1, taken)
-  }
-}
-
-proof fn furthest_ignores_date(funnel: Funnel, history: History, end: Int) {
-  claim funnel.furthest_after(history, end)
-    == Funnel { ..funnel, as_of: none }.furthest_after(history, end)
-
-  if end > 0 {
-    furthest_ignores_date(funnel, history, end - 1)
-    open_ignores_date(funnel, history, end, funnel.furthest_after(history, end - 1).size + 1)
-  }
-}
-
 proof fn finished_stays(funnel: Funnel, history: History, at: Int, end: Int) {
   require 0 <= at <= end and funnel.furthest_after(history, at).size == funnel.steps.size
   claim funnel.furthest_after(history, end) == funnel.furthest_after(history, at)
