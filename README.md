@@ -60,7 +60,7 @@ A reply is `OK …` or `ERR CODE MESSAGE`. One that begins `OK lines=N` has N mo
 |-|-|
 | `LOAD BATCH COUNT` | Saves the next COUNT lines, each `ACCOUNT TIME EVENT` with an RFC 3339 time, or none of them if one is malformed. They can be in any order, but events at the same instant count in the order they were loaded. Sending the same events under the same BATCH name again adds nothing, and gets `OK repeated=COUNT`. |
 | `SNAPSHOT` | Fixes the events that this session's next funnels see. Send it again to see newer ones. |
-| `FUNNEL NAME [AMONG GROUP] [FROM TIME] [UNTIL TIME] [ASOF TIME] WITHIN LIMIT STEPS STEP...` | Runs a funnel over the snapshot's accounts, or just a group's, and keeps the result. The clauses come in this order, and times are written as in `LOAD`. |
+| `FUNNEL NAME [AMONG GROUP] [FROM TIME] [UNTIL TIME] [ASOF TIME\|LATEST] WITHIN LIMIT STEPS STEP...` | Runs a funnel over the snapshot's accounts, or just a group's, and keeps the result. The clauses come in this order, and times are written as in `LOAD`. |
 | `SAVE NAME SURVIVORS FUNNEL STEP` | Makes a group of the accounts that reached that step. Steps are numbered from 1. |
 | `SAVE NAME DROPOUTS FUNNEL STEP` | Makes a group of those that reached the step before it, and got no further. For step 1, that's those who never began. |
 | `SAVE NAME PENDING FUNNEL STEP` | Makes a group of the step's dropouts that could still reach it. The funnel needs `ASOF`, and the step can't be the first. |
@@ -71,7 +71,7 @@ A reply is `OK …` or `ERR CODE MESSAGE`. One that begins `OK lines=N` has N mo
 | `FORGET NAME` | Removes a funnel or a group, and frees its name. |
 | `QUIT` | Ends the session. |
 
-The codes are `unknown` (not a command), `bad` (a malformed argument or event), `missing` (no snapshot, or no such name), `exists` (the name is taken), `full` (no room), `down` (try again later) and `unsure` (a batch may not have been saved, so send it again). Only after `unsure` can anything have changed.
+The codes are `unknown` (not a command), `bad` (a malformed argument or event), `missing` (no snapshot, no such name, or no event for `LATEST`), `exists` (the name is taken), `full` (no room), `down` (try again later) and `unsure` (a batch may not have been saved, so send it again). Only after `unsure` can anything have changed.
 
 A line holds up to 8,192 bytes and a name up to 256, with no spaces. A batch or a page has up to 2,500 lines, a funnel up to 32 steps and 128 event names, and a session up to 100 funnels and groups.
 
@@ -102,8 +102,25 @@ step=2 event=pay reached=1 dropped=1 pending=0 lost=1 from_previous=48h0m0s/48h0
 
 So one of the two who signed up in the period paid. Divide by step 1's `reached`, and not by `accounts`, which grows as others sign up. Choose an `ASOF` that your export is complete up to, since events from before it that are loaded late can still change the rate.
 
+## Letting the server find the date
+`ASOF LATEST` uses the time of the newest event in your snapshot, and adds it to the reply's first line. It's in UTC, with three digits after the second, or six if it needs them. With the example's events:
+
+```text
+FUNNEL today ASOF LATEST WITHIN 14d STEPS signup !cancel pay
+OK lines=2 accounts=4 asof=2027-01-04T10:00:00.000Z
+step=1 event=signup reached=4 dropped=0
+step=2 event=pay reached=1 dropped=3 pending=2 lost=1 from_previous=48h0m0s/48h0m0s/48h0m0s/48h0m0s from_start=48h0m0s/48h0m0s/48h0m0s/48h0m0s
+```
+
+- The rest of the reply, and what `SAVE` makes of the funnel, are as if that time had been written out.
+- Newest goes by the events' own times, and not by the order of loading. Every account's events count, whatever their names, so `AMONG`, `FROM`, `UNTIL` and the steps make no difference. Send `SNAPSHOT` again to take in events that were loaded since.
+- If the snapshot has no events, the funnel gets `ERR missing`.
+- The word is in capitals, and is only a time after `ASOF`. It can still name an account, an event, a funnel or a group.
+
+**One event that's dated far ahead by mistake sets `LATEST`,** since it isn't compared with the clock. Trials that still have time then count as lost, and the event can't be removed. So look at `asof=`, and if it's wrong, write the time out instead.
+
 ## Size
-All events are held in memory. On a four-core machine, ten million events of a million accounts took 290 MB, a minute to load and 3 s to restart. A three-step funnel over them took 1.4 s, and a 32-step one 3 s. A saved funnel takes 9 bytes for each account, and a group 4. Set `STET_MEMORY` to a number of bytes to limit the server's memory.
+All events are held in memory. On a four-core machine, ten million events of a million accounts took 290 MB, a minute to load and 3 s to restart. A three-step funnel over them took 1.4 s, and a 32-step one 3 s. `ASOF LATEST` reads every event to find its date, even for a small group, which added about 0.8 s. To save that on later funnels, write out the time that it reported. A saved funnel takes 9 bytes for each account, and a group 4. Set `STET_MEMORY` to a number of bytes to limit the server's memory.
 
 **Loads may fill memory, and leave none for funnels.** With 100 MB and six events for each account, a three-step funnel was refused from 2.1 million events on, and loads only at 3 million. Events can't be removed, so then only a restart with more memory helps.
 
@@ -118,7 +135,7 @@ The proofs start from a parsed request, and stop where a reply's numbers and nam
 
 **Snapshots**
 - A snapshot has all of the events and accounts that there were when it was opened. An account's history has each of its events from that snapshot once, in order of time and then of loading, and no others.
-- Whatever is loaded later, the same funnel over the same accounts gets the same result and the same reply from that snapshot.
+- Whatever is loaded later, the same funnel over the same accounts gets the same result and the same reply from that snapshot, even with `ASOF LATEST`.
 - Both rest on how events and names are numbered. That's proved of an empty store and of every change, but isn't checked of the data that's read at startup.
 
 **Funnels**
@@ -130,12 +147,17 @@ The proofs start from a parsed request, and stop where a reply's numbers and nam
 - Pending and lost add up exactly to dropped. Each dropout is in just one of the two groups, and the counts are their sizes. Which of a reply's lines show them is only tested.
 - Each step after the first has one `from_previous` and one `from_start` time for each account that reached it, taken from that same attempt. The four figures are the shortest, median, 90th percentile and longest of them. They're in order, and between zero and the limit. Which of several equally far attempts is timed is only tested.
 
+**`ASOF LATEST`**
+- Its date is the time of one of the snapshot's events, and none of them is later.
+- It has the same steps' lines, and the same result to save groups from, as the funnel with that time written out. Its first line differs only by ending with that time, after `asof=`. Sending that text back as a time is only tested.
+- It hides nothing. Each step's `reached` and `dropped`, and the accounts' times, are those of the same funnel with no `ASOF`.
+
 **Commands**
 - `FUNNEL` runs on the session's own snapshot, over just the named group or else all of the snapshot's accounts, and keeps the result that it reports.
 - `SAVE` keeps exactly the survivors, dropouts, pending accounts, lost accounts or intersection that was asked for, and replies with its size.
 - `PAGE` has just the named group's accounts from its offset up to its limit, by their own names, and the next page begins where it ends.
 - Only `SNAPSHOT` changes a session's snapshot, `FORGET` frees its name, and no command changes what's saved under another name.
-- A refused command leaves the session as it was. One that lacks a snapshot, a name, a step or room in the session, whose name is taken, or that asks for pending or lost accounts at step 1 or with no `ASOF`, is always refused, and any other can only get `full` or `down`. That it's normally accepted is only tested.
+- A refused command leaves the session as it was. One that lacks a snapshot, a name, a step or room in the session, whose name is taken, that asks for `LATEST` of a snapshot with no events, or that asks for pending or lost accounts at step 1 or with no `ASOF`, is always refused, and any other can only get `full` or `down`. That it's normally accepted is only tested.
 
 **Checked at run time:** a history is in order of time, and no group has an account twice.
 

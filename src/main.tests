@@ -37,6 +37,7 @@ test "the README's example" {
     SAVE both INTERSECT unpaid inviters
     PAGE both 0 100
     FUNNEL settled UNTIL 2027-01-02T00:00:00Z ASOF 2027-01-16T00:00:00Z WITHIN 14d STEPS signup !cancel pay
+    FUNNEL today ASOF LATEST WITHIN 14d STEPS signup !cancel pay
     QUIT
     """
   replies = """
@@ -56,6 +57,9 @@ test "the README's example" {
     OK lines=2 accounts=4
     step=1 event=signup reached=2 dropped=2
     step=2 event=pay reached=1 dropped=1 pending=0 lost=1 from_previous=48h0m0s/48h0m0s/48h0m0s/48h0m0s from_start=48h0m0s/48h0m0s/48h0m0s/48h0m0s
+    OK lines=2 accounts=4 asof=2027-01-04T10:00:00.000Z
+    step=1 event=signup reached=4 dropped=0
+    step=2 event=pay reached=1 dropped=3 pending=2 lost=1 from_previous=48h0m0s/48h0m0s/48h0m0s/48h0m0s from_start=48h0m0s/48h0m0s/48h0m0s/48h0m0s
     OK
     """
   with_server(() => { expect send("reader", requests) == replies })
