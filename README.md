@@ -125,18 +125,20 @@ All events are held in memory. On a four-core machine, ten million events of a m
 **Loads may fill memory, and leave none for funnels.** With 100 MB and six events for each account, a three-step funnel was refused from 2.1 million events on, and loads only at 3 million. Events can't be removed, so then only a restart with more memory helps.
 
 ## What's proved, and what isn't
-The proofs start from a parsed request, and stop where a reply's numbers and names are written as text. They cover the calls that return, so they don't rule out a panic or running out of memory. They take the store's word for what its tables do, and that it keeps what it has confirmed.
+The rules below are proved of what the server works out, with three gaps:
+- Reading a request and writing its reply are only tested. That includes putting each count and time on the right step's line, under the right label.
+- The proofs don't rule out a panic or running out of memory.
+- They trust Stet's store to hold the events correctly, and to keep what it has confirmed. They also take it that the data read at startup is as this program saved it.
 
 **Loading**
 - A batch with a new name adds each of its events once, under its own account, time and event name, and adds no other event or account.
-- A batch whose name has been used adds nothing. It's confirmed as a repeat if it has the same fingerprint, and otherwise refused. That different events get different fingerprints is only tested.
-- A batch is only confirmed after the store has saved the change that loaded it.
-- No change, including any that's added to the program later, alters or removes an event, renumbers an account or an event's name, forgets or replaces a batch's name, or adds events without a new batch name. These are also checked before each save.
+- A batch whose name has been used adds nothing. It's confirmed as a repeat if its events have the same checksum as before, and otherwise refused. That different events get different checksums is only tested.
+- A batch is only confirmed after the store has saved it.
+- Saved events, and the names of accounts, events and batches, are never altered or removed. Events are only added under a new batch name. Both are also checked before each save.
 
 **Snapshots**
 - A snapshot has all of the events and accounts that there were when it was opened. An account's history has each of its events from that snapshot once, in order of time and then of loading, and no others.
 - Whatever is loaded later, the same funnel over the same accounts gets the same result and the same reply from that snapshot, even with `ASOF LATEST`.
-- Both rest on how events and names are numbered. That's proved of an empty store and of every change, but isn't checked of the data that's read at startup.
 
 **Funnels**
 - A funnel keeps its limit, its period, its date and its steps, and each step takes and forbids just the events that it names.
@@ -144,7 +146,7 @@ The proofs start from a parsed request, and stop where a reply's numbers and nam
 - That attempt begins in the period. Its events are in order, within the limit and no later than `ASOF`, and have no forbidden event between them. No event satisfies two of its steps.
 - Those who continued and those who dropped out add up exactly to the previous step's count. Each survivor of the previous step is in just one of the two groups, and the counts are those groups' sizes.
 - After step 1, a dropout is lost exactly when no events after `ASOF` could take any attempt that it has begun to that step. That includes events whose names nobody has had yet, and takes it that there's time after any `ASOF`.
-- Pending and lost add up exactly to dropped. Each dropout is in just one of the two groups, and the counts are their sizes. Which of a reply's lines show them is only tested.
+- Pending and lost add up exactly to dropped. Each dropout is in just one of the two groups, and the counts are their sizes.
 - Each step after the first has one `from_previous` and one `from_start` time for each account that reached it, taken from that same attempt. The four figures are the shortest, median, 90th percentile and longest of them. They're in order, and between zero and the limit. Which of several equally far attempts is timed is only tested.
 
 **`ASOF LATEST`**
@@ -156,11 +158,14 @@ The proofs start from a parsed request, and stop where a reply's numbers and nam
 - `FUNNEL` runs on the session's own snapshot, over just the named group or else all of the snapshot's accounts, and keeps the result that it reports.
 - `SAVE` keeps exactly the survivors, dropouts, pending accounts, lost accounts or intersection that was asked for, and replies with its size.
 - `PAGE` has just the named group's accounts from its offset up to its limit, by their own names, and the next page begins where it ends.
-- Only `SNAPSHOT` changes a session's snapshot, `FORGET` frees its name, and no command changes what's saved under another name.
-- A refused command leaves the session as it was. One that lacks a snapshot, a name, a step or room in the session, whose name is taken, that asks for `LATEST` of a snapshot with no events, or that asks for pending or lost accounts at step 1 or with no `ASOF`, is always refused, and any other can only get `full` or `down`. That it's normally accepted is only tested.
+- Only `SNAPSHOT` changes a session's snapshot.
+- `FORGET` frees the name that it's given. No command changes any other funnel or group than the one that it makes or forgets.
+- A well-formed command that's refused leaves the session as it was. But a malformed `LOAD` line, or a line that's too long, ends the session.
+- A command is always refused if its snapshot, funnel, group or step is missing, its new name is taken, or the session has no room for it. So is `LATEST` with no events, and `PENDING` or `LOST` at step 1 or with no `ASOF`.
+- Any other well-formed command can only be refused as `full` or `down`. That it's normally accepted is only tested.
 
 **Checked at run time:** a history is in order of time, and no group has an account twice.
 
-**Only tested:** parsing, which includes refusing bad times and clauses, the text of replies, that a rate is settled one limit after its period, which code a refusal gets, `LIST`, the order in which accounts are listed, the limits and timeouts, that a session survives a shortage of memory, that each connection has its own session and sees the latest saved events, and that batches survive crashes, full disks, races and retries. Random sessions are compared with a slow model in src/model.tests, and the scripts in test/ try the built server at its limits.
+**Also only tested:** refusing bad times and clauses, that a rate is settled one limit after its period, which code a refusal gets, `LIST`, the order in which accounts are listed, the limits and timeouts, that a session survives a shortage of memory, that each connection has its own session and sees the latest saved events, that a refused batch saves nothing unless it gets `unsure`, and that batches survive crashes, full disks, races and retries. Random sessions are compared with a slow model in src/model.tests, and the scripts in test/ try the built server at its limits.
 
 **Neither proved nor tested:** the reply to a computation or a load that a shutdown stops partway.
