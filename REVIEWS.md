@@ -26,3 +26,38 @@ The owner has already accepted these, which behave as described:
 - One event that's misdated 2072 sets `LATEST`, and a running trial then counts as lost.
 - `LOAD x 2501` ends the session, with its funnels and groups.
 - With 100 MB, loads go on to 3 million events, where even a two-step funnel is refused.
+
+## 2027-01-07, at bcb9258
+A second review, which looked where the first didn't. **One bug was found.**
+
+### Bug: when memory is short, a client whose batch arrives slowly loses its session
+**Input.**
+1. Start an empty server with `STET_MEMORY=100000000`, and load `ann 2027-01-01T00:00:00Z signup`.
+2. Two clients each send `SNAPSHOT`, `FUNNEL f WITHIN 1d STEPS signup` and `SAVE g SURVIVORS f 1`.
+3. A third loads batches of 2,500 signups, each for a new account with a 32-digit name, until one is refused. That takes about 1.75 million events.
+4. At the same time, each of the two sends a `LOAD` of 2,500 lines like `00000000000000000000000000000007 2027-01-01T00:00:00Z view`, under a batch name of its own. It writes the request in pieces of 65,536 bytes, a second apart, as a pipe from a slow export would. So the pieces end partway through a line, and the last is sent after two seconds.
+5. Each reads its reply, and sends `LIST`.
+
+**The right answer.** Each batch is loaded, or gets `ERR full the server has no room for more events`, and both clients still have `f` and `g`. Rule 7 of NOTES.md says "If there's no memory for my request, it's refused, and I keep my session", and NOTES.md gives a batch a minute to arrive.
+
+**What the program did.** In four runs of four, one of the two got `ERR full the server has no room for this session`, and its connection was closed, so its funnel and group were gone. In three of those runs, the other client's batch was loaded. No confirmed event was lost. The log said `listener: memory is short, so sessions whose requests have stopped arriving are failing with :full`.
+
+- With pieces of 4,096 bytes, a tenth of a second apart, one of two clients lost its session, and five of ten.
+- The server needn't be full. With 1.05 million events, and ten clients that paused for 3 s, one to five lost their sessions, and all the other batches were loaded.
+- The batch needn't be large. On a full server with 400 MB, ten clients each paused for 8 s inside a batch of one event, and five lost their sessions.
+- It didn't happen with these batches sent in one write, with pauses only between lines, or with a single slow client.
+
+The log line is the server library's. I count it as a bug anyway, since it ends sessions that were already admitted and had saved work, which rule 7 rules out.
+
+### What else was tried
+All of it was on the built server, and nothing else went wrong.
+- **A failing disk.** With syncs, writes, truncations and opens made to fail while three clients loaded, every confirmed batch survived a kill, no batch that got `full` or `down` was saved, and retries left one copy.
+- **The data folder.** One that was written by f343da7, before dates were added, gave the same answers and the right `LATEST`, and knew a repeated batch. Other files in the folder were left alone.
+- **Memory.** Servers were filled with one account's events, with accounts of one event, with the longest names and with event names that all differ. Each restarted under the same limit. Eighteen clients that raced for million-account results kept their sessions, and so did clients that left pages unread. Memory came back when sessions ended.
+- **Crowds.** 500 funnels at once while others loaded and paged, 200 clients that hung up on their funnels, a limit of 64 open files, 100,000 batches of one event, and a server that was suspended for 70 s.
+- **Text.** Batch names that look like paths and URLs, events that look like commands or HTTP, and some 45 ways to write a limit. `LATEST` could be sent back as a time, even from before 1970 or at either end of the calendar.
+
+### For the owner to decide
+These are in addition to the first review's five.
+
+6. **A slip in framing a batch is saved for good.** If an export has no final newline, and `SNAPSHOT` is sent right after it, the last event is saved as `paySNAPSHOT`, with `OK loaded=2`, and ann is a dropout. If the count is one too small, the batch is saved without its last line, which gets `ERR unknown`. Sending it again with the right count then gets `ERR exists`, and under a new name the other events would count twice. Should a batch end with a line of its own?
