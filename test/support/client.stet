@@ -3,6 +3,7 @@
 import exec
 import net
 import settings
+import tasks
 import server/listener
 
 fn server_port() -> net.Port { settings.port("PORT") else panic("PORT isn't set") }
@@ -35,6 +36,25 @@ pub fn connect() -> Client {
 // Returns the lines of the reply.
 pub fn Client.send(edit self, request: Str) -> List<Text> {
   @connection.send("{request}\n")
+  @read_reply()
+}
+
+// The same, but it pauses after each of the numbers of bytes in `cuts`, which are in order.
+pub fn Client.send_slowly(edit self, request: Str, cuts: [Size], pause: Duration) -> List<Text> {
+  bytes = concat([request, "\n"])
+  var sent: Size = 0
+  for cut in cuts {
+    @connection.send(bytes[sent..cut])
+    @connection.flush()
+    sent = cut
+    _ = tasks.sleep(pause)
+  }
+
+  @connection.send(bytes[sent..])
+  @read_reply()
+}
+
+fn Client.read_reply(edit self) -> List<Text> {
   var lines: List<Text> = [@read_line()]
   if lines[0].strip_prefix("OK lines=") is some(rest) {
     count = rest.cut(' ').0.to_int() else panic("a listing says how long it is")
@@ -46,9 +66,13 @@ pub fn Client.send(edit self, request: Str) -> List<Text> {
 
 fn Client.read_line(edit self) -> Text { @connection.read_line(10_000).utf8_lossy() }
 
+pub fn load_request(name: Str, events: [Text]) -> Text {
+  "LOAD {name} {events.size}\n{events.join("\n")}"
+}
+
 // Returns the reply, which may be a refusal.
 pub fn Client.try_load(edit self, name: Str, events: [Text]) -> Text {
-  @send("LOAD {name} {events.size}\n{events.join("\n")}")[0]
+  @send(load_request(name, events))[0]
 }
 
 pub fn Client.load(edit self, name: Str, events: [Text]) {
