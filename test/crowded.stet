@@ -1,8 +1,10 @@
 // As many clients as the server admits send requests of every kind and size, while their events and
-// results fill its memory. Each request is carried out, or else refused with nothing changed.
+// results fill its memory. Each request is carried out, or else refused with nothing changed,
+// however slowly it arrives.
+import io
 import random
 import tasks
-import ./support/client { check_equal, Client, connect, with_server }
+import ./support/client { check_equal, Client, connect, load_request, with_server }
 
 const no_room = "ERR full the server has no room for more events"
 const no_memory = "ERR full the server is short of memory"
@@ -17,7 +19,22 @@ fn events_of(batch: Str, count: Size, name_size: Size) -> List<Text> {
 }
 
 // A client, and what the server has told it that it did.
-type Analyst { client: Client, rng: random.Rng, saved: List<Text> = [], loaded: Size = 0 }
+type Analyst {
+  client: Client,
+  rng: random.Rng,
+  is_slow: Bool,
+  saved: List<Text> = [],
+  loaded: Size = 0,
+}
+
+// A slow client pauses in some of its requests, after any of their bytes.
+fn Analyst.send(edit self, request: Str) -> List<Text> {
+  if @is_slow and @rng.below(5) == 0 {
+    @client.send_slowly(request, [1 + @rng.below(request.size)], 1.5s)
+  } else {
+    @client.send(request)
+  }
+}
 
 // The largest is the likeliest to be too much, so it's drawn half of the time.
 fn Analyst.size_up_to(edit self, largest: Size) -> Size {
@@ -26,14 +43,14 @@ fn Analyst.size_up_to(edit self, largest: Size) -> Size {
 
 fn Analyst.load(edit self, batch: Str) {
   events = events_of(batch, @size_up_to(2_500), @size_up_to(256))
-  reply = @client.try_load(batch, events)
+  reply = @send(load_request(batch, events))[0]
   if reply == no_room { return }
   check_equal(reply, "OK loaded={events.size}")
   @loaded += events.size
 }
 
 fn Analyst.save(edit self, name: Str, request: Str) {
-  reply = @client.send(request)[0]
+  reply = @send(request)[0]
   if reply == no_memory { return }
   check_equal(reply.cut(' ').0, "OK")
   @saved.push(name)
@@ -41,7 +58,7 @@ fn Analyst.save(edit self, name: Str, request: Str) {
 
 fn Analyst.page(edit self) {
   limit = @size_up_to(2_500)
-  reply = @client.send("PAGE first 0 {limit}")[0]
+  reply = @send("PAGE first 0 {limit}")[0]
   if reply == no_memory { return }
   next: Text = if limit < 2_500 { "{limit}" } else { "end" }
   check_equal(reply, "OK lines={limit} accounts=2500 next={next}")
@@ -51,20 +68,18 @@ fn Analyst.act(edit self, name: Str) {
   match @rng.below(8) {
     0 | 1 => @load(name)
     2 | 3 => @page()
-    4 => check_equal(@client.send("SNAPSHOT")[0].cut(' ').0, "OK")
+    4 => check_equal(@send("SNAPSHOT")[0].cut(' ').0, "OK")
     5 => @save(name, "FUNNEL {name} WITHIN 1h STEPS {"e ".repeat(@size_up_to(32))}")
     6 => @save(name, "SAVE {name} INTERSECT first first")
-    else => if @saved.pop() is some(old_name) {
-      check_equal(@client.send("FORGET {old_name}")[0], "OK")
-    }
+    else => if @saved.pop() is some(old_name) { check_equal(@send("FORGET {old_name}")[0], "OK") }
   }
 
-  listed = @client.send("LIST")[1..].map(line => "{line.cut(' ').0.trim_prefix("name=")}")
+  listed = @send("LIST")[1..].map(line => "{line.cut(' ').0.trim_prefix("name=")}")
   check_equal(listed.join(" "), (["first"] + @saved).join(" "))
 }
 
 // Opens sessions until the server has no room for another.
-fn connect_all() -> List<Analyst> {
+fn connect_all(is_slow: Bool) -> List<Analyst> {
   var analysts = List<Analyst>()
   loop {
     var newcomer = connect()
@@ -74,17 +89,17 @@ fn connect_all() -> List<Analyst> {
     _ = newcomer.send("FUNNEL f WITHIN 1h STEPS e")
     check_equal(newcomer.send("SAVE first DROPOUTS f 1")[0], "OK accounts=2500")
     check_equal(newcomer.send("FORGET f")[0], "OK")
-    analysts.push(Analyst { client: newcomer, rng: random.new(analysts.size) })
+    analysts.push(Analyst { client: newcomer, rng: random.new(analysts.size), is_slow })
   }
 }
 
-fn main() {
+fn crowd(rounds: Size, is_slow: Bool) {
   with_server("100000000", () => {
     var observer = connect()
     observer.load("first", events_of("first", 2_500, 256))
-    var analysts = connect_all()
+    var analysts = connect_all(is_slow)
     tasks.each(edit analysts, (i, analyst) => {
-      for round in 0..80 { analyst.act("n{i}-{round}") }
+      for round in 0..rounds { analyst.act("n{i}-{round}") }
     })
 
     confirmed = 2_500 + analysts.sum(it => it.loaded)
@@ -93,4 +108,10 @@ fn main() {
       panic("only {confirmed} events were accepted, though more would fit")
     }
   })
+}
+
+fn main() {
+  crowd(80, is_slow: false)
+  io.remove_tree("data")
+  crowd(40, is_slow: true)
 }

@@ -1,8 +1,10 @@
-// Once events have filled the server's memory, clients whose batches pause keep their sessions.
+// A client whose request pauses keeps its session, when others have filled the server's memory or
+// want its place.
 import tasks
 import ./support/client { check_equal, check_one_of, Client, connect, load_request, with_server }
 
 const no_room = "ERR full the server has no room for more events"
+const no_slot = "ERR full the server has no room for this session"
 
 fn events_of(first: Int, count: Size, name: Str) -> List<Text> {
   List.filled_by(count, i => "{(first + i).zero_pad(32)} 2027-01-01T00:00:00Z {name}")
@@ -39,7 +41,32 @@ fn load_in_pieces(edit analysts: [Client], count: Size, piece_size: Size, pause:
   })
 }
 
+// Holds sessions open until the server has no room for another.
+fn take_every_slot() {
+  var others = List<Client>()
+  loop {
+    var other = connect()
+    if other.send("LIST")[0] == no_slot { return }
+    others.push(other)
+  }
+}
+
+// A listener that's full gives away the place of a client that has been silent for its first 5 s.
+fn pause_in_first_request() {
+  var newcomer = connect()
+  (reply, _) = tasks.all(
+    () => newcomer.send_slowly("LIST", [2], 8s),
+    () => {
+      _ = tasks.sleep(6s)
+      take_every_slot()
+    },
+  )
+
+  check_equal(reply[0], "OK lines=0 room=100")
+}
+
 fn main() {
+  with_server("100000000", pause_in_first_request)
   with_server("100000000", () => {
     var loader = connect()
     loader.load("first", ["ann 2027-01-01T00:00:00Z signup"])
