@@ -10,7 +10,7 @@
 4. A group has exactly the accounts that I asked for, and paging through it shows each of them once.
 5. My snapshot's answers don't change while others load events.
 6. A batch of events is saved whole or not at all. Once it's confirmed it's never lost, and sending it again doesn't count it twice.
-7. If there's no memory for my request, it's refused, and I keep my session.
+7. If there's no memory for my request, it's refused, and I keep my session, even if I send it slowly.
 8. Nobody is written off too soon, or chased in vain. A dropout is lost exactly when no events after `ASOF` could take any attempt that it has begun to that step.
 9. Pending and lost add up exactly to dropped. Each dropout is in just one of the two groups, and the counts are their sizes.
 10. A funnel with `ASOF LATEST` has the same steps' lines and groups as one with the reported time written out.

@@ -166,6 +166,6 @@ The rules below are proved of what the server works out, with three gaps:
 
 **Checked at run time:** a history is in order of time, and no group has an account twice.
 
-**Also only tested:** refusing bad times and clauses, that a rate is settled one limit after its period, which code a refusal gets, `LIST`, the order in which accounts are listed, the limits and timeouts, that a session survives a shortage of memory, that each connection has its own session and sees the latest saved events, that a refused batch saves nothing unless it gets `unsure`, and that batches survive crashes, full disks, races and retries. Random sessions are compared with a slow model in src/model.tests, and the scripts in test/ try the built server at its limits.
+**Also only tested:** refusing bad times and clauses, that a rate is settled one limit after its period, which code a refusal gets, `LIST`, the order in which accounts are listed, the limits and timeouts, that a session survives a shortage of memory, even if its requests pause, that each connection has its own session and sees the latest saved events, that a refused batch saves nothing unless it gets `unsure`, and that batches survive crashes, full disks, races and retries. Random sessions are compared with a slow model in src/model.tests, and the scripts in test/ try the built server at its limits.
 
 **Neither proved nor tested:** the reply to a computation or a load that a shutdown stops partway.

@@ -310,6 +310,47 @@ test "a batch has a minute to arrive, however steadily its lines come" {
   })
 }
 
+test "a command has a minute to arrive, even if it began right behind another" {
+  beginning = each("L", "SNAPSHOT\nL")
+  (pause, is_late) = each((28s, false), (32s, true))
+  with_server(() => {
+    _ = write_bytes("analyst", beginning, 1s)
+    wait(pause - 1s)
+    expect write_bytes("analyst", "IS", pause).is_closed() == is_late
+    if not is_late { expect send("analyst", "T") == "OK lines=0 room=100" }
+  })
+}
+
+test "requests get the same replies wherever they pause" {
+  requests = "LOAD b 2\r\nzoë 2027-01-01T09:00:00Z pay\r\n{signup}\nSNAPSHOT\n".bytes
+  cut = each(1..requests.size)
+  with_server(() => {
+    first = write_bytes("client", requests[..cut], 1s).bytes()
+    rest = write_bytes("client", requests[cut..], 1s).bytes()
+    expect (first + rest).utf8_lossy() == "OK loaded=2\nOK events=2 accounts=2\n"
+  })
+}
+
+test "a line can have 8,192 bytes besides its ending, wherever it pauses" {
+  (size, expected) =
+    each((8_192, "OK lines=0 room=100\n"), (8_193, "ERR bad a line can have at most 8192 bytes\n"))
+  line = "LIST".pad_end(size) + each("\n", "\r\n")
+  cut = each(1, 8_191, 8_192, line.size - 1)
+  with_server(() => {
+    first = write_bytes("client", line[..cut], 1s)
+    last = if first.is_closed() { first } else { write_bytes("client", line[cut..], 1s) }
+    expect last.bytes().utf8_lossy() == expected
+  })
+}
+
+test "a line that's too long is refused without waiting for its end" {
+  with_server(() => {
+    _ = write_bytes("client", "x".repeat(5_000), 1s)
+    reply = write_bytes("client", "x".repeat(5_000), 1s)
+    expect reply.bytes() == "ERR bad a line can have at most 8192 bytes\n" and reply.is_closed()
+  })
+}
+
 test "a batch that's cut off loads nothing" {
   with_server(() => {
     expect send("loader", "LOAD b 2\n{signup}") == ""

@@ -28,7 +28,7 @@ pub fn handle_connection(edit connection: listener.Connection) {
   var session = Session()
   loop {
     connection.mark_idle()  // A shutdown doesn't wait for a connection that is between requests.
-    line = connection.read_line(max_line_size)
+    line = read_line(edit connection)
     reply = respond(edit connection, edit session, line) catch Rejection(why) {
       // A stranger may be speaking another protocol, so its later lines mustn't run as commands.
       // But a typing mistake shouldn't cost anyone their session.
@@ -39,6 +39,22 @@ pub fn handle_connection(edit connection: listener.Connection) {
     send_reply(edit connection, reply.text)
     if reply.is_last { return }
   }
+}
+
+// Returns the next line, without its LF or CR LF. When memory or connections are short, the
+// listener ends sessions that are waiting with input left in their buffers, as they do in its own
+// read_line. So this takes each piece of a line out of the buffer before it waits for the next.
+fn read_line(edit connection: listener.Connection) -> List<u8> {
+  var line = List<u8>()
+  while line.last() != '\n' {
+    if line.size > max_line_size + "\r".size { fail listener.EndReason.too_long }
+    _ = connection.peek(1)  // This reads 4 KB at a time, where fill_buffer would hold 64 KB.
+    line.append(connection.read_some(connection.buffered().find_or_end('\n') + 1))
+  }
+
+  line.truncate(line.size - if line.ends_with("\r\n") { 2 } else { 1 })
+  if line.size > max_line_size { fail listener.EndReason.too_long }
+  line
 }
 
 data Reply { text: Frozen<Text>, is_last: Bool = false }
@@ -85,7 +101,7 @@ const max_memory_percent = 80
 fn read_batch(edit connection: listener.Connection, count: Size) -> Batch {
   var batch = Batch(), first_problem: Rejection? = none
   for number in 1..=count {
-    line = connection.read_line(max_line_size)
+    line = read_line(edit connection)
     if first_problem is not none { continue }
     event = protocol.parse_event(line) catch why {
       first_problem = bad("event {number}: {why.message}")
