@@ -200,6 +200,16 @@ test "a restart keeps the order of accounts, and of events at the same instant" 
   })
 }
 
+test "a batch of any size is loaded whole and in order" {
+  accounts = List.filled_by(each(49, 50, 51, 101), i => "u{i}")
+  events = accounts.map(it => "{it} 2027-01-01T09:00:00Z signup").join("\n")
+  with_server(() => {
+    expect send("c", "LOAD b {accounts.size}\n{events}") == "OK loaded={accounts.size}"
+    _ = send("c", "SNAPSHOT\nFUNNEL f WITHIN 0s STEPS signup\nSAVE g SURVIVORS f 1")
+    expect send("c", "PAGE g 0 200").lines()[1..].join(" ") == accounts.join(" ")
+  })
+}
+
 const trial = "WITHIN 14d STEPS signup invite pay"
 
 test "ASOF LATEST follows the newest event, from an empty server through a restart" {

@@ -97,9 +97,17 @@ const maybe_saved: Rejection = Rejection {
 // adding events at 75%, so a full server can still read a batch and confirm that it's a repeat.
 const max_memory_percent = 80
 
+// A batch is held in parts of this many events, since one list of them all would take half of the
+// 64 KB that a session can count on.
+const part_size = 50
+
+type Parts = List<Frozen<Batch>>
+
+fn joined(parts: Parts) -> Batch { parts.flat_map(it => copy it.value) }
+
 // Reads all of the batch's lines even if it's refused, so that none is taken for a command.
-fn read_batch(edit connection: listener.Connection, count: Size) -> Batch {
-  var batch = Batch(), first_problem: Rejection? = none
+fn read_batch(edit connection: listener.Connection, count: Size) -> Parts {
+  var parts = Parts(), latest = Batch(), first_problem: Rejection? = none
   for number in 1..=count {
     line = read_line(edit connection)
     if first_problem is not none { continue }
@@ -110,25 +118,30 @@ fn read_batch(edit connection: listener.Connection, count: Size) -> Batch {
 
     if serving.lasts_past(max_memory_percent, 0) {
       first_problem = no_room
-      batch.clear()
-    } else {
-      batch.push(Frozen.of(event))
+      parts.clear()
+      latest.clear()
+      continue
+    }
+
+    latest.push(Frozen.of(event))
+    if latest.size == part_size or number == count {
+      parts.push(Frozen.of(replace(edit latest, [])))
     }
   }
 
   if first_problem is some(why) { fail why }
-  batch
+  parts
 }
 
 // If memory runs out, it's the load that ends and not the session.
-fn load_apart(name: Name, batch: Batch) -> Text {
+fn load_apart(name: Name, parts: Parts) -> Text {
   claim if succeeds {
     any load(loaded_name, loaded) returned reply {
-      loaded_name == name and loaded == batch and reply == result
+      loaded_name == name and loaded == joined(parts) and reply == result
     }
   }
 
-  tasks.isolated(() => load(name, batch)) catch tasks.StopReport(stop) {
+  tasks.isolated(() => load(name, joined(parts))) catch tasks.StopReport(stop) {
     match stop.reason {
       :panic => panic("a load was stopped: {stop}")
       _ if stop.had_side_effect => fail maybe_saved
