@@ -300,6 +300,22 @@ test "while newer events arrive, ASOF LATEST keeps to the session's snapshot" {
   }))
 }
 
+test "while others load events with a funnel's unseen names, they stay unseen in its snapshot" {
+  funnel = "WITHIN 14d STEPS signup !e0 e1"
+  with_server(() => simulate(only: [], () => {
+    _ = send("analyst", "LOAD first 1\n{signup}")
+    _ = send("analyst", "SNAPSHOT")
+    (_, during) = tasks.all(
+      () => tasks.map_index(2, i => send("loader{i}", "LOAD b{i} 1\ncy 2027-01-01T00:00:00Z e{i}")),
+      () => send("analyst", "FUNNEL during {funnel}"),
+    )
+
+    expect during.starts_with("OK lines=2 accounts=1 unseen=e0|e1\n")
+    expect send("analyst", "FUNNEL after {funnel}") == during
+    expect send("analyst", "SNAPSHOT\nFUNNEL newer {funnel}").lines()[1] == "OK lines=2 accounts=2"
+  }))
+}
+
 test "a session ends after an hour of silence" {
   with_server(() => {
     _ = send("analyst", "SNAPSHOT")

@@ -85,9 +85,25 @@ data ModelResult { account: Text, times: List<Int>, is_pending: Bool }
 
 fn accounts_of(results: [ModelResult]) -> List<Text> { results.map(it => copy it.account) }
 
-fn expected_report(funnel: ModelFunnel, is_latest: Bool, results: [ModelResult]) -> Text {
+// The names in the words after STEPS that none of the events has.
+fn unseen_names(words: Str, events: [ModelEvent]) -> List<Text> {
+  var unseen = List<Text>()
+  for name in words.replace("!", " ").replace("|", " ").words() {
+    if not events.any(it => it.name == name) and not unseen.has(name) { unseen.push(name) }
+  }
+
+  unseen
+}
+
+fn expected_report(
+  funnel: ModelFunnel,
+  is_latest: Bool,
+  unseen: [Text],
+  results: [ModelResult],
+) -> Text {
   times = results.map(it => copy it.times)
   var report = "OK lines={funnel.steps.size} accounts={times.size}"
+  if not unseen.is_empty() { report.add(" unseen={unseen.join("|")}") }
   if is_latest and funnel.as_of is some(second) {
     report.add(" asof=1970-01-01T00:00:{second.zero_pad(2)}.000Z")
   }
@@ -214,7 +230,8 @@ fn Trial.run_funnel(edit self, is_latest: Bool = false) {
     return
   }
 
-  expect @send(request) == expected_report(funnel, is_latest, results)
+  expect @send(request)
+    == expected_report(funnel, is_latest, unseen_names(words, @snapshot), results)
 
   step = 1 + @rng.below(steps.size)
   dropouts = results.filter(it => it.times.size == step - 1)
