@@ -82,6 +82,10 @@ A line holds up to 8,192 bytes and a name up to 256, with no spaces. A batch or 
 - `reached` and `dropped` add up to the previous step's `reached`, or for step 1 to `accounts`.
 - `from_previous` and `from_start` are the shortest, median, 90th-percentile and longest times of the accounts that reached the step.
 
+**Look for `unseen=` in the reply's first line, which may mean a misspelled name.** It lists the funnel's names, whether steps, alternatives or forbidden, that no event in your snapshot has. Such a name matches and forbids nothing, and the funnel still runs. So `STEPS signup !cancle pay` begins `OK lines=2 accounts=4 unseen=cancle`, and counts Bo as having paid.
+- The names come once each, in the order first written, joined by `|`. They're right after `accounts`, and before any `asof=`. If there are none, `unseen=` is left out.
+- All of the snapshot's events count, whatever `AMONG`, `FROM`, `UNTIL` and `ASOF` say. Those loaded since don't.
+
 NOTES.md has the finer rules.
 
 ## Periods, dates and running trials

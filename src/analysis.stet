@@ -1,6 +1,7 @@
 // Runs a funnel, as a client wrote it, on the events in a snapshot.
 import time
 import ./definition { Definition }
+import ./events { EventName }
 import ./funnel { Funnel, late_date_hides_nothing }
 import ./group { Group }
 import ./outcome { Outcome }
@@ -51,6 +52,11 @@ fn resolve(state: State, snapshot: Snapshot, definition: Definition) -> Funnel {
   definition.resolve(as_of, name => state.kind_of(snapshot, name))
 }
 
+// The funnel's names that none of the snapshot's events has, which may be misspelled.
+fn unseen_names(state: State, snapshot: Snapshot, definition: Definition) -> List<EventName> {
+  definition.names().filter(name => state.kind_of(snapshot, name) is none)
+}
+
 pub fn answer(state: State, snapshot: Snapshot, among: Group, definition: Definition) -> Answer {
   claim fails == lacks_date(state, snapshot, definition)
   claim if succeeds {
@@ -73,12 +79,14 @@ pub fn answer(state: State, snapshot: Snapshot, among: Group, definition: Defini
 
   claim if succeeds {
     date = date_of(state, snapshot, definition)
-    result.reply == report.of_funnel(definition, date, result.outcome, result.timings)
+    unseen = unseen_names(state, snapshot, definition)
+    result.reply == report.of_funnel(definition, unseen, date, result.outcome, result.timings)
   }
 
   funnel = resolve(state, snapshot, definition)
   (measured, timings) = outcome.measure(funnel, among, account => state.history(snapshot, account))
-  reply = report.of_funnel(definition, funnel.as_of, measured, timings)
+  unseen = unseen_names(state, snapshot, definition)
+  reply = report.of_funnel(definition, unseen, funnel.as_of, measured, timings)
   Answer { outcome: Frozen.of(measured), timings: proof_only(timings), reply }
 }
 
@@ -146,9 +154,9 @@ pub proof fn latest_is_as_written(
   claim latest.outcome == written.outcome
 
   spec lines = report.step_lines(definition.steps, written.outcome, written.timings)
-  claim written.reply == report.listing("accounts={among.accounts.size}", lines)
-  claim latest.reply
-    == report.listing("accounts={among.accounts.size} asof={time.format(date)}", lines)
+  spec summary = report.funnel_summary(among.accounts.size, unseen_names(state, snapshot, dated))
+  claim written.reply == report.listing(summary, lines)
+  claim latest.reply == report.listing("{summary} asof={time.format(date)}", lines)
 
   // Both resolve to the same funnel, so each account's journey is the same.
   timing.journeys_decide(latest.timings, written.timings)

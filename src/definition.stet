@@ -49,6 +49,13 @@ fn parse_names(word: Str) -> List<EventName> {
   word.split('|').map(name => events.parse_event_name(name))
 }
 
+// The names of the events that it takes or forbids, each once, in the order first written.
+pub fn Definition.names(self) -> List<EventName> {
+  var names = List<EventName>()
+  for name in @steps.flat_map(step => step.names + step.forbidden_next) { names.push_unique(name) }
+  names
+}
+
 // `as_of` is the time that its ASOF stands for. `kind_of` returns none for a name that no event
 // has, which therefore can't match or forbid any.
 pub fn Definition.resolve(self, as_of: Moment?, kind_of: pure fn(Str) -> Kind?) -> Funnel {

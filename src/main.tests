@@ -274,7 +274,7 @@ test "ASOF LATEST follows the newest event, from an empty server through a resta
 
     expect send("after", "LOAD bad 1\nann LATEST view").starts_with("ERR bad ")
     expect send("after", "FUNNEL LATEST WITHIN 1d STEPS LATEST")
-      == "OK lines=1 accounts=6\nstep=1 event=LATEST reached=0 dropped=6"
+      == "OK lines=1 accounts=6 unseen=LATEST\nstep=1 event=LATEST reached=0 dropped=6"
   })
 }
 
@@ -283,7 +283,9 @@ test "while newer events arrive, ASOF LATEST keeps to the session's snapshot" {
     _ = send("analyst", "LOAD first 1\n{signup}")
     _ = send("analyst", "SNAPSHOT")
     before = send("analyst", "FUNNEL before ASOF LATEST {trial}")
-    expect before.starts_with("OK lines=3 accounts=1 asof=2027-01-01T09:00:00.000Z\n")
+    expect before.starts_with(
+      "OK lines=3 accounts=1 unseen=invite|pay asof=2027-01-01T09:00:00.000Z\n"
+    )
 
     (_, during) = tasks.all(
       () => tasks.map_index(
@@ -296,7 +298,7 @@ test "while newer events arrive, ASOF LATEST keeps to the session's snapshot" {
     expect during == before
     expect send("analyst", "FUNNEL after ASOF LATEST {trial}") == before
     expect send("late", "SNAPSHOT\nFUNNEL f ASOF LATEST {trial}").lines()[1]
-      == "OK lines=3 accounts=1 asof=2027-03-01T00:00:00.000Z"
+      == "OK lines=3 accounts=1 unseen=invite|pay asof=2027-03-01T00:00:00.000Z"
   }))
 }
 

@@ -1,6 +1,7 @@
 // Writes the replies that have several lines.
 import time
 import ./definition { Definition, NamedStep }
+import ./events { EventName }
 import ./outcome { Outcome }
 import ./timing { Spread, Timings }
 
@@ -19,6 +20,7 @@ pub fn of_page(names: [Text], total: Size, next: Size?) -> Text {
 // `as_of` is the funnel's date, which is only shown if the server found it.
 pub fn of_funnel(
   definition: Definition,
+  unseen: [EventName],
   as_of: Moment?,
   outcome: Outcome,
   timings: Timings,
@@ -26,12 +28,17 @@ pub fn of_funnel(
   // So `times_fit_counts` holds of every report.
   proved require outcome.is_timed_by(timings, definition.limit)
 
-  var summary = "accounts={outcome.progress.size}"
+  var summary = funnel_summary(outcome.progress.size, unseen)
   if definition.as_of is some(:latest) and as_of is some(found) {
     summary.add(" asof={time.format(found)}")
   }
 
   listing(summary, step_lines(definition.steps, outcome, timings))
+}
+
+pub fn funnel_summary(accounts: Size, unseen: [EventName]) -> Text {
+  if unseen.is_empty() { return "accounts={accounts}" }
+  "accounts={accounts} unseen={unseen.join("|")}"
 }
 
 pub fn step_lines(steps: [NamedStep], outcome: Outcome, timings: Timings) -> List<Text> {

@@ -78,7 +78,8 @@ test "a funnel needs a snapshot, which may be empty, and a name that's free" {
   var client = Client {}
   expect client.send(trial) == "ERR missing open a SNAPSHOT first"
   _ = client.send("SNAPSHOT")
-  expect client.send(trial).starts_with("OK lines=3 accounts=0\n")
+  expect client.send(trial)
+    .starts_with("OK lines=3 accounts=0 unseen=signup|invite|import|cancel|pay\n")
   expect client.send(trial) == "ERR exists the name trial is in use"
 }
 
@@ -143,7 +144,7 @@ test "a group fed into a funnel brings its whole history, from the snapshot that
   _ = client.send("SAVE unpaid DROPOUTS trial 3")
   client.load(["cy 90 return", "ann 90 return"])
   expect client.send("FUNNEL before AMONG unpaid WITHIN 1d STEPS signup return") == """
-    OK lines=2 accounts=2
+    OK lines=2 accounts=2 unseen=return
     step=1 event=signup reached=2 dropped=0
     step=2 event=return reached=0 dropped=2
     """
@@ -370,9 +371,9 @@ test "LATEST is shown in UTC, with three digits after the second or else six" {
   steps =
     "step=1 event=signup reached=1 dropped=0\nstep=2 event=pay reached=0 dropped=1 pending=1 lost=0"
   expect client.send("FUNNEL a ASOF LATEST WITHIN 1us STEPS signup pay")
-    == "OK lines=2 accounts=1 asof={shown}\n{steps}"
+    == "OK lines=2 accounts=1 unseen=pay asof={shown}\n{steps}"
   expect client.send("FUNNEL b ASOF {shown} WITHIN 1us STEPS signup pay")
-    == "OK lines=2 accounts=1\n{steps}"
+    == "OK lines=2 accounts=1 unseen=pay\n{steps}"
 }
 
 const no_events = "ERR missing ASOF LATEST needs a snapshot that has events"
@@ -385,7 +386,9 @@ test "LATEST goes by the snapshot, and not by what's been loaded since" {
 
   _ = client.send("SNAPSHOT")
   before = client.send("FUNNEL a ASOF LATEST {paying}")
-  expect before.starts_with("OK lines=3 accounts=1 asof=1970-01-01T00:05:00.000Z\n")
+  expect before.starts_with(
+    "OK lines=3 accounts=1 unseen=invite|cancel|pay asof=1970-01-01T00:05:00.000Z\n"
+  )
   client.load(["ann 100000 view", "bo 100001 view"])
   expect client.send("FUNNEL b ASOF LATEST {paying}") == before
 }

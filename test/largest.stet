@@ -60,6 +60,12 @@ fn analyze() {
     "step=32 event={steps[31]} reached=5000 dropped=625 pending=625 lost=0 {times}",
   )
 
+  misspelled = steps.join(" ").replace("e", "x")
+  check_equal(
+    analyst.send("FUNNEL misspelled WITHIN 31m STEPS {misspelled}")[0],
+    "OK lines=32 accounts={account_count} unseen={misspelled.replace(" ", "|")}",
+  )
+
   first = analyst.send("PAGE both 0 2500")
   second = analyst.send("PAGE both 2500 2500")
   check_equal(first[0], "OK lines=2500 accounts=5000 next=2500")
