@@ -1,7 +1,7 @@
 // These tests run the real main on a simulated network, disk and clock.
 import tasks
 import server/scenarios {
-  checkpoint, close, power_loss, send_sigterm, set_disk_fault, start, wait, write_bytes,
+  checkpoint, close, power_loss, send_sigterm, set_disk_fault, start, wait, write_bytes, write_file,
 }
 
 with scenarios
@@ -207,6 +207,51 @@ test "a batch of any size is loaded whole and in order" {
     expect send("c", "LOAD b {accounts.size}\n{events}") == "OK loaded={accounts.size}"
     _ = send("c", "SNAPSHOT\nFUNNEL f WITHIN 0s STEPS signup\nSAVE g SURVIVORS f 1")
     expect send("c", "PAGE g 0 200").lines()[1..].join(" ") == accounts.join(" ")
+  })
+}
+
+const mark = "\u{feff}"  // a byte order mark
+const di_pays = "di 2027-01-01T00:00:00Z signup\ndi 2027-01-02T00:00:00Z pay"
+
+test "a byte order mark is ignored at the start of an event's line, and refused elsewhere" {
+  five_events = """
+    ann 2027-01-01T00:00:00Z signup
+    ann 2027-01-02T00:00:00Z cancel
+    ann 2027-01-03T00:00:00Z pay
+    bo 2027-01-01T00:00:00Z signup
+    bo 2027-01-02T00:00:00Z pay
+    """
+  with_server(() => {
+    _ = send("c", "LOAD five 5\n{five_events}")
+    _ = send("c", "LOAD cy 1\ncy 2027-01-01T00:00:00Z cancle")
+    expect send("c", "LOAD di 2\n{mark}{di_pays}") == "OK loaded=2"
+    expect send("c", "LOAD di 2\n{mark}{di_pays}") == "OK repeated=2"
+    expect send("c", "LOAD di 2\n{di_pays}") == "OK repeated=2"
+    expect send("c", "LOAD ed 1\ned 2027-01-01T00:00:00Z pay{mark}").starts_with("ERR bad ")
+    expect send("c", "LOAD ed 1\n{mark}{mark}ed 2027-01-01T00:00:00Z pay").starts_with("ERR bad ")
+    expect send("c", "SNAPSHOT") == "OK events=8 accounts=4"
+    expect send("c", "FUNNEL e WITHIN 14d STEPS signup pay")
+      .lines()[2]
+      .starts_with("step=2 event=pay reached=3 dropped=0 ")
+  })
+}
+
+// A release that kept marks saved this, from one batch named "marked", of `mark` and `di_pays`.
+const old_data = embed "../test/old_data/"
+
+test "saved names that have a byte order mark are kept, and their batch adds nothing again" {
+  request = "LOAD marked 2\n{each(mark, "")}{di_pays}"
+  scenarios.run(main, autostart: false, settings: ["--port", "8090"], () => {
+    for (name, bytes) in old_data { write_file("data/{name}", bytes) }
+    start([])
+    expect send("c", "SNAPSHOT") == "OK events=2 accounts=2"
+    expect send("c", request) == "ERR exists batch marked was loaded with different events"
+    expect send("c", "SNAPSHOT") == "OK events=2 accounts=2"
+
+    // Other batches can still be loaded.
+    expect send("c", "LOAD new 1\n{mark}di 2027-01-03T00:00:00Z view") == "OK loaded=1"
+    _ = send("c", "SNAPSHOT\nFUNNEL f WITHIN 1d STEPS view\nSAVE g DROPOUTS f 1")
+    expect send("c", "PAGE g 0 9") == "OK lines=1 accounts=1 next=end\n{mark}di"
   })
 }
 

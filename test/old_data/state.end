@@ -1,0 +1,2 @@
+
+1317343687 1678 5 2 1467

@@ -1,0 +1,1 @@
+ž3ö–%ˆÈH%*‘V1Ìi-ºVØƒ®×Ûck^è­"
