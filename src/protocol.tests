@@ -96,6 +96,18 @@ test "a malformed event is rejected" {
   expect parse_event(line) fails Rejection { code: :bad, .. }
 }
 
+test "one byte order mark at the very start of an event's line is ignored, and any other refused" {
+  plain = each("ann 2027-01-01T00:00:00Z pay", " ann  2027-01-01T00:00:00Z pay ")
+  at = each(0..=plain.size)
+  leading = each("", "\u{feff}")
+  line = "{leading}{plain[..at]}\u{feff}{plain[at..]}"
+  if at == 0 and leading.is_empty() {
+    expect parse_event(line) == parse_event(plain)
+  } else {
+    expect parse_event(line) fails Rejection { code: :bad, .. }
+  }
+}
+
 test "no line makes a parser panic" (line: List<u8>) {
   _ = parse_request(line) catch _ {}
   _ = parse_event(line) catch _ {}

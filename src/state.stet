@@ -59,6 +59,20 @@ pub State is saved_state.Stored {
       proved require after.extends(before)
       proved require if before.is_valid() { after.is_valid() }
     }
+
+    // A name with a byte order mark looks like one without. Older data may already have some.
+    if not tx.skips_proof {
+      proved require after.has_same_marked_names(before)
+    }
+  }
+}
+
+spec fn State.has_same_marked_names(self, earlier: State) -> Bool {
+  every name: Text {
+    if name.contains("\u{feff}") {
+      @accounts.has(name) == earlier.accounts.has(name)
+        and @kinds.has(name) == earlier.kinds.has(name)
+    }
   }
 }
 
