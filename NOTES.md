@@ -16,6 +16,7 @@
 10. A funnel with `ASOF LATEST` has the same steps' lines and groups as one with the reported time written out.
 11. `ASOF LATEST` hides nothing. `reached`, `dropped` and the times are those of the same funnel with no `ASOF`.
 12. `unseen=` has exactly the funnel's names that no event in my snapshot has, whatever others load meanwhile.
+13. A byte order mark never makes a new account or event name.
 
 ## Other rules
 - Of two events at the same instant, the one that was loaded first comes first. So if times are in whole seconds and an export isn't in order, an account that took two steps in one second can count as a dropout.
@@ -35,7 +36,8 @@
 - Every word after `STEPS` is a step, even `FROM`, `UNTIL`, `ASOF`, `LATEST` or a time, since events may have those names.
 - A `SAVE` whose name is taken or whose funnel is missing is told that first, even if it also asks for `PENDING` or `LOST` at step 1.
 - A percentile is a time that some account took, so the median of two is the shorter. Step 1, and a step that nobody reached, have no times.
-- Names are compared byte for byte, so a byte order mark from the top of a file makes a different account. An event's name can't begin with `!` or contain `|`.
+- Names are compared byte for byte. An event's name can't begin with `!` or contain `|`.
+- Saved names that already have a byte order mark keep it, and a funnel can name them. Sending their batch again adds nothing, but gets `ERR exists` or `ERR bad`. Outside an event's line, a mark is a character like any other.
 - A group that's fed into a funnel brings its accounts' whole histories, and not just what came after they dropped out.
 - Funnels and groups share one set of names, and never change once they're saved, even under a newer snapshot.
 - A malformed `LOAD` line or a line that's too long ends the session, with its funnels and groups. So does a line that isn't a command, unless a snapshot is open.

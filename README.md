@@ -75,6 +75,9 @@ The codes are `unknown` (not a command), `bad` (a malformed argument or event), 
 
 A line holds up to 8,192 bytes and a name up to 256, with no spaces. A batch or a page has up to 2,500 lines, a funnel up to 32 steps and 128 event names, and a session up to 100 funnels and groups.
 
+## Loading
+Many exports begin with a byte order mark (the bytes EF BB BF). One at the very start of any event's line is ignored, also in telling whether a batch is a repeat. One anywhere else in the line gets the batch `ERR bad`.
+
 ## Funnels
 - A step is an event's name, or several, as in `invite|import`. `!cancel` forbids an event between the two steps that it's written between.
 - The limit, such as `14d` or `1h30m`, runs from the first step. A step that comes exactly at the limit counts.

@@ -10,7 +10,11 @@ pub type Name = Text where is_name(it)
 // A funnel's definition gives `!` and `|` a meaning, so it couldn't mention a name that used them.
 pub type EventName = Text where is_name(it) and not it.starts_with("!") and not it.has('|')
 
+// Many exports begin with this, which can't be seen. A Name may have it, since older data does.
+pub const byte_order_mark = "\u{feff}"
+
 pub data Event { account: Name, time: Moment, name: EventName }
+  where not account.contains(byte_order_mark) and not name.contains(byte_order_mark)
 
 // The events are Frozen, so that a large batch doesn't make its session large (see talk.stet).
 pub type Batch = List<Frozen<Event>>

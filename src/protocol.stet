@@ -1,7 +1,7 @@
 // Parses the lines that a client sends. README.md describes the protocol.
 import time
 import ./definition { AsOf, Definition }
-import ./events { Event, Name, parse_event_name, parse_name }
+import ./events { byte_order_mark, Event, Name, parse_event_name, parse_name }
 import ./funnel { Period }
 import ./rejection { bad, Rejection }
 
@@ -125,9 +125,17 @@ fn parse_load(words: [Str]) -> Request? {
 }
 
 pub fn parse_event(line: [u8]) -> Event {
-  text = line.utf8() else fail bad("it isn't UTF-8")
-  [account, time_text, name] = text.words().list() else fail bad("expected ACCOUNT TIME EVENT")
-  Event { account: parse_name(account), time: parse_time(time_text), name: parse_event_name(name) }
+  text = line.utf8()?.trim_prefix(byte_order_mark) else fail bad("it isn't UTF-8")
+  [account_text, time_text, name_text] =
+    text.words().list() else fail bad("expected ACCOUNT TIME EVENT")
+  account = parse_name(account_text)
+  moment = parse_time(time_text)
+  name = parse_event_name(name_text)
+  if account.contains(byte_order_mark) or name.contains(byte_order_mark) {
+    fail bad("a byte order mark can only begin the line")
+  }
+
+  Event { account, time: moment, name }
 }
 
 fn parse_time(word: Str) -> Moment {

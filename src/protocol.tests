@@ -108,6 +108,11 @@ test "one byte order mark at the very start of an event's line is ignored, and a
   }
 }
 
+test "a funnel can name an event with a byte order mark, since older data may have one" {
+  expect parse_request("FUNNEL f WITHIN 1h STEPS pay\u{feff}") is :command(:funnel(_, _, parsed))
+    and parsed.names() == ["pay\u{feff}"]
+}
+
 test "no line makes a parser panic" (line: List<u8>) {
   _ = parse_request(line) catch _ {}
   _ = parse_event(line) catch _ {}

@@ -144,6 +144,9 @@ spec fn State.has_added(self, earlier: State, batch: [Frozen<Event>]) -> Bool {
         earlier.accounts.has(name) or batch.any(it => it.account == name)
       }
     }
+    and every name: Text {
+      if @kinds.has(name) { earlier.kinds.has(name) or batch.any(it => it.name == name) }
+    }
 }
 
 // Returns false, and adds nothing, if this batch has been loaded before. So a client that didn't
