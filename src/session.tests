@@ -476,3 +476,26 @@ test "a name stays unseen until a snapshot has an event with it" {
   _ = client.send("SNAPSHOT")
   expect client.send("FUNNEL newer {misspelled}").starts_with("OK lines=2 accounts=3\n")
 }
+
+test "a clause that's written after STEPS is refused, and saves nothing" {
+  var client = client_with_cancellation()
+  request = each(
+    "FUNNEL x WITHIN 14d STEPS signup pay UNTIL 2026-01-01T00:00:00Z",
+    "FUNNEL x WITHIN 14d STEPS signup pay ASOF LATEST",
+    "FUNNEL x WITHIN 14d STEPS signup AMONG g pay",
+    "FUNNEL x WITHIN 14d STEPS FROM",
+  )
+  expect client.send(request) == "ERR bad clauses go before STEPS"
+  expect client.send("LIST") == "OK lines=0 room=100"
+}
+
+test "an event that's named like a clause is a step if it's written twice" {
+  var client = client_with_cancellation()
+  request = "WITHIN 1d STEPS FROM|FROM until"
+  expect client.send("FUNNEL h {request}").starts_with("OK lines=2 accounts=2 unseen=FROM|until\n")
+
+  client.load(["ann 0 FROM", "ann 1 until"])
+  _ = client.send("SNAPSHOT")
+  expect client.send("FUNNEL i {request}").lines()[..2]
+    == ["OK lines=2 accounts=2", "step=1 event=FROM|FROM reached=1 dropped=1"]
+}
