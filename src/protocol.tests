@@ -34,6 +34,26 @@ test "a funnel's clauses come once each and in order, and its period isn't empty
   expect parse_request("FUNNEL f {clauses} WITHIN 1h STEPS a") fails Rejection { code: :bad, .. }
 }
 
+test "any clause is refused anywhere after STEPS, whether or not it's also before" {
+  clauses: List<Text> = ["AMONG g", "FROM {early}", "UNTIL {late}", "ASOF LATEST", "WITHIN 1h"]
+  expect parse_request("FUNNEL f {clauses.join(" ")} STEPS a !b c") is :command(_)
+
+  misplaced = clauses[each(0..clauses.size)]
+  before = each(clauses, clauses.filter(it => it != misplaced), [])
+  var after: List<Text> = ["a", "!b", "c"]
+  after.insert(each(0..=3), misplaced)
+  expect parse_request("FUNNEL f {before.join(" ")} STEPS {after.join(" ")}") fails Rejection {
+    code: :bad,
+    message: "clauses go before STEPS",
+  }
+}
+
+test "after STEPS, a word that's only like a clause is an event's name" {
+  word = each("until", "!FROM", "FROM|FROM", "a|ASOF", "AMONGST", "LATEST", "STEPS", early)
+  expect parse_request("FUNNEL f WITHIN 1h STEPS a {word} b")
+    == :command(:funnel("f", none, definition.parse("1h", ["a", word, "b"])))
+}
+
 test "a funnel that's cut short anywhere is rejected" {
   line = "FUNNEL f AMONG g FROM {early} UNTIL {late} ASOF {late} WITHIN 1h STEPS a"
   words = line.words().list()
