@@ -33,7 +33,7 @@
 - A time that's written after `ASOF` may be any time, and isn't compared with the clock or the newest event. One that's after the export's end takes it that nothing happened in between. Even the last instant of the year 9999 is taken to have time after it.
 - `LATEST` is the time of the newest event in the session's snapshot. If that was opened with no events, `ASOF LATEST` gets `ERR missing` until the next `SNAPSHOT`, whatever has been loaded since.
 - A funnel with `ASOF LATEST` is only told that there are no events if nothing else is wrong with it, such as a taken name or a missing group. An empty group still gets the snapshot's date.
-- Every word after `STEPS` is a step, even `FROM`, `UNTIL`, `ASOF`, `LATEST` or a time, since events may have those names.
+- After `STEPS`, only the five clauses' keywords are refused. Any other word names an event, even `until`, `!FROM`, `LATEST` or a time.
 - A `SAVE` whose name is taken or whose funnel is missing is told that first, even if it also asks for `PENDING` or `LOST` at step 1.
 - A percentile is a time that some account took, so the median of two is the shorter. Step 1, and a step that nobody reached, have no times.
 - Names are compared byte for byte. An event's name can't begin with `!` or contain `|`.

@@ -80,6 +80,7 @@ Many exports begin with a byte order mark (the bytes EF BB BF). One at the very 
 
 ## Funnels
 - A step is an event's name, or several, as in `invite|import`. `!cancel` forbids an event between the two steps that it's written between.
+- Clauses go before `STEPS`. After it, a word that's exactly `AMONG`, `FROM`, `UNTIL`, `ASOF` or `WITHIN` gets `ERR bad`. Events may still have those names, and such a step is written `FROM|FROM`.
 - The limit, such as `14d` or `1h30m`, runs from the first step. A step that comes exactly at the limit counts.
 - Every event that satisfies the first step begins an attempt, unless it's outside the period. An account counts once, at the furthest step of any attempt, and one event never satisfies two steps of an attempt.
 - `reached` and `dropped` add up to the previous step's `reached`, or for step 1 to `accounts`.

@@ -67,12 +67,19 @@ fn parse_command(words: [Str]) -> Command {
   }
 }
 
+const clause_keywords: List<Text> = ["AMONG", "FROM", "UNTIL", "ASOF", "WITHIN"]
+
 fn parse_funnel(name: Str, words: [Str]) -> Command {
   var at: Size = 0
   among = read_clause(words, edit at, "AMONG")
   from = read_clause(words, edit at, "FROM")
   until = read_clause(words, edit at, "UNTIL")
   as_of = read_clause(words, edit at, "ASOF")
+  if words[at..].find("STEPS") is some(offset)
+      and words[at + offset..].any(word => clause_keywords.has(word)) {
+    fail bad("clauses go before STEPS")
+  }
+
   ["WITHIN", limit, "STEPS", ..] = words[at..] else fail explain_usage("FUNNEL")
 
   :funnel(parse_name(name), among.map(parse_name), Definition {

@@ -62,8 +62,8 @@ test "a funnel that's cut short anywhere is rejected" {
 }
 
 test "a funnel, a group or an event can have a keyword as its name" {
-  expect parse_request("FUNNEL FROM AMONG UNTIL WITHIN 1h STEPS FROM {early}")
-    == :command(:funnel("FROM", "UNTIL", definition.parse("1h", ["FROM", early])))
+  expect parse_request("FUNNEL FROM AMONG UNTIL WITHIN 1h STEPS FROM|FROM {early}")
+    == :command(:funnel("FROM", "UNTIL", definition.parse("1h", ["FROM|FROM", early])))
 }
 
 test "LATEST is only a time after ASOF, and in capitals" {
@@ -77,8 +77,8 @@ test "LATEST is only a time after ASOF, and in capitals" {
 }
 
 test "LATEST can name a funnel, a group, an event or an account" {
-  expected = Definition { ..definition.parse("1h", ["ASOF", "LATEST"]), as_of: :latest }
-  expect parse_request("FUNNEL LATEST AMONG LATEST ASOF LATEST WITHIN 1h STEPS ASOF LATEST")
+  expected = Definition { ..definition.parse("1h", ["ASOF|ASOF", "LATEST"]), as_of: :latest }
+  expect parse_request("FUNNEL LATEST AMONG LATEST ASOF LATEST WITHIN 1h STEPS ASOF|ASOF LATEST")
     == :command(:funnel("LATEST", "LATEST", expected))
   expect parse_event("LATEST 1970-01-01T00:00:00Z LATEST")
     == Event { account: "LATEST", time: Moment.epoch(), name: "LATEST" }
