@@ -1,7 +1,7 @@
 # Notes
 
 ## Open questions
-- The ticket calls `LATEST` the time of the newest event "that has been loaded". Is it right that this leaves out events loaded since the session's `SNAPSHOT`? It does, since otherwise another client's load would change a snapshot's answers, against rule 5.
+None.
 
 ## Rules that must always hold
 1. Each account counts once, at the furthest step that any of its attempts reached.
@@ -9,7 +9,7 @@
 3. Those who continued and those who dropped out add up exactly to the previous step's count.
 4. A group has exactly the accounts that I asked for, and paging through it shows each of them once.
 5. My snapshot's answers don't change while others load events.
-6. A batch of events is saved whole or not at all. Once it's confirmed it's never lost, and sending it again doesn't count it twice.
+6. A batch of events is saved whole or not at all. Once it's confirmed it's never lost, unless its data is cut short from outside, and sending it again doesn't count it twice.
 7. If there's no memory for my request, it's refused, and I keep my session, even if I send it slowly.
 8. Nobody is written off too soon, or chased in vain. A dropout is lost exactly when no events after `ASOF` could take any attempt that it has begun to that step.
 9. Pending and lost add up exactly to dropped. Each dropout is in just one of the two groups, and the counts are their sizes.
@@ -24,7 +24,7 @@
 - There's no sign-in, so whoever can connect from this machine may do everything.
 - Loads may fill memory, and leave none for funnels.
 - Times are kept to the microsecond, and finer digits are dropped. A day is always 24 hours, and a leap second is read as the second after it.
-- Two identical lines are two events, in one batch or in two with different names. Only a batch's name marks a repeat, and names are shared by all clients and never expire.
+- Only a batch's name marks a repeat, and names are shared by all clients and never expire.
 - A batch that got no reply may still be saved a moment later, so only sending it again says for sure that it's there.
 - A forbidden event ends an attempt without undoing the steps before it, and the account can go on from a later repeat of the step before the gap. The events that satisfy the two steps aren't themselves between them.
 - Of attempts that got equally far, the one that got there first is timed. Of those that got there at the same event, it's the one that began last, with its middle steps at their earliest.

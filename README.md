@@ -5,7 +5,9 @@ A server that shows where trial accounts give up. Load timestamped events, open 
     stet build
     tmp/main --port 7000 --data data
 
-It speaks lines of text over TCP. There's no sign-in, so it listens only on 127.0.0.1. Events are kept in the data folder. The server won't start if that's damaged, except that a file that's cut short after a crash looks like an unfinished write, and its end is dropped with a line in the log. Funnels and groups belong to one connection, called a session, and end with it.
+It speaks lines of text over TCP. There's no sign-in, so it listens only on 127.0.0.1. Funnels and groups belong to one connection, called a session, and end with it.
+
+Events are kept in the data folder, and the server won't start if that's damaged, with one exception. **Data that's cut short may lose confirmed batches with no sign,** not even a line in the log. Unless the server had stopped cleanly, a file that's cut short, as by an unfinished copy, can't be told from one whose writing a crash interrupted. So copy the folder only after a clean stop. Sending every batch again under its old name restores what's missing, and adds nothing twice. Keep to the old order, which decides between events at the same instant.
 
 ## An example
 With the server running, paste this into bash:
@@ -76,6 +78,10 @@ The codes are `unknown` (not a command), `bad` (a malformed argument or event), 
 A line holds up to 8,192 bytes and a name up to 256, with no spaces. A batch or a page has up to 2,500 lines, a funnel up to 32 steps and 128 event names, and a session up to 100 funnels and groups.
 
 ## Loading
+Events can't be removed, so check two things before you load:
+- **Exports mustn't overlap.** Identical lines are two events, whether they're in one batch or in two with different names.
+- **The last line needs its newline.** A batch ends by its count alone. Without the newline, whatever you send next becomes part of the last event, as in `paySNAPSHOT`.
+
 Many exports begin with a byte order mark (the bytes EF BB BF). One at the very start of any event's line is ignored, also in telling whether a batch is a repeat. One anywhere else in the line gets the batch `ERR bad`.
 
 ## Funnels

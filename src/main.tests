@@ -1,7 +1,8 @@
 // These tests run the real main on a simulated network, disk and clock.
 import tasks
 import server/scenarios {
-  checkpoint, close, power_loss, send_sigterm, set_disk_fault, start, wait, write_bytes, write_file,
+  checkpoint, close, kill, power_loss, read_file_bytes, send_sigterm, set_disk_fault, start, wait,
+  write_bytes, write_file,
 }
 
 with scenarios
@@ -75,6 +76,33 @@ test "a confirmed batch is remembered after a power failure" {
     expect send("after", "LOAD b 2\n{signup}\n{signup}") == "OK repeated=2"
     expect send("after", "LOAD b 1\n{signup}")
       == "ERR exists batch b was loaded with different events"
+  })
+}
+
+fn saved_log() -> List<u8> {
+  read_file_bytes("data/state.1") else panic("the store has a log")
+}
+
+test "if data is cut short after a crash, sending every batch again restores what's missing" {
+  requests = List.filled_by(20, batch => {
+    events = List.filled_by(500, i => "u{batch}-{i} 2027-01-01T09:00:00Z signup")
+    "LOAD b{batch} 500\n{events.join("\n")}"
+  })
+
+  with_server(() => {
+    for request in requests[..10] { expect send("before", request) == "OK loaded=500" }
+    last_written = saved_log().find_last_where(it => it != 0) else panic("zeros only pad its end")
+    for request in requests[10..] { expect send("before", request) == "OK loaded=500" }
+    kill()
+    write_file("data/state.1", saved_log()[..=last_written])
+    start([])
+
+    expect send("after", "SNAPSHOT") == "OK events=5000 accounts=5000"
+    for i, request in requests {
+      expect send("after", request) == if i < 10 { "OK repeated=500" } else { "OK loaded=500" }
+    }
+
+    expect send("after", "SNAPSHOT") == "OK events=10000 accounts=10000"
   })
 }
 
