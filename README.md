@@ -149,6 +149,7 @@ The rules below are proved of what the server works out, with three gaps:
 - A batch whose name has been used adds nothing. It's confirmed as a repeat if its events have the same checksum as before, and otherwise refused. That different events get different checksums is only tested.
 - A batch is only confirmed after the store has saved it.
 - Saved events, and the names of accounts, events and batches, are never altered or removed. Events are only added under a new batch name. Both are also checked before each save.
+- No new account or event name has a byte order mark. Ignoring one at the start of a line, and refusing the others, is only tested.
 
 **Snapshots**
 - A snapshot has all of the events and accounts that there were when it was opened. An account's history has each of its events from that snapshot once, in order of time and then of loading, and no others.
@@ -156,6 +157,7 @@ The rules below are proved of what the server works out, with three gaps:
 
 **Funnels**
 - A funnel keeps its limit, its period, its date and its steps, and each step takes and forbids just the events that it names.
+- Its unseen names are exactly those of its names that no event had when the snapshot was opened, each once, whatever has been loaded since. Their order is only tested.
 - Every account that it's run over counts once, at the furthest step of any of its attempts.
 - That attempt begins in the period. Its events are in order, within the limit and no later than `ASOF`, and have no forbidden event between them. No event satisfies two of its steps.
 - Those who continued and those who dropped out add up exactly to the previous step's count. Each survivor of the previous step is in just one of the two groups, and the counts are those groups' sizes.
@@ -180,6 +182,6 @@ The rules below are proved of what the server works out, with three gaps:
 
 **Checked at run time:** a history is in order of time, and no group has an account twice.
 
-**Also only tested:** refusing bad times and clauses, that a rate is settled one limit after its period, which code a refusal gets, `LIST`, the order in which accounts are listed, the limits and timeouts, that a session survives a shortage of memory, even if its requests pause, that each connection has its own session and sees the latest saved events, that a refused batch saves nothing unless it gets `unsure`, and that batches survive crashes, full disks, races and retries. Random sessions are compared with a slow model in src/model.tests, and the scripts in test/ try the built server at its limits.
+**Also only tested:** refusing bad times and clauses, that a rate is settled one limit after its period, which code a refusal gets, `LIST`, the order in which accounts are listed, the limits and timeouts, that a session survives a shortage of memory, even if its requests pause, that each connection has its own session and sees the latest saved events, that a refused batch saves nothing unless it gets `unsure`, that batches survive crashes, full disks, races and retries, and that sending them again restores data that was cut short. Random sessions are compared with a slow model in src/model.tests, and the scripts in test/ try the built server at its limits.
 
 **Neither proved nor tested:** the reply to a computation or a load that a shutdown stops partway.

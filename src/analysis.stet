@@ -7,7 +7,7 @@ import ./group { Group }
 import ./outcome { Outcome }
 import ./rejection { Rejection }
 import ./report
-import ./state { nothing_is_after_latest, Snapshot, snapshot_is_fixed, State }
+import ./state { kinds_are_those_seen, nothing_is_after_latest, Snapshot, snapshot_is_fixed, State }
 import ./timing { journey_of, Timings }
 
 pub data Answer { outcome: Frozen<Outcome>, timings: ProofOnly<Timings>, reply: Text }
@@ -131,6 +131,34 @@ pub proof fn answer_is_fixed(then: State, now: State, among: Group, definition: 
   }
 
   timing.journeys_decide(later.timings, first.timings)
+
+  // The same names are unseen, since the snapshot knows the same ones.
+  prove identical(
+    unseen_names(now, snapshot, definition),
+    unseen_names(then, snapshot, definition),
+  ) by {
+    spec names = definition.names()
+    spec as_then = names.filter(name => then.kind_of(snapshot, name) is none)
+    spec as_now = names.filter(name => now.kind_of(snapshot, name) is none)
+    prove every name in names { now.kind_of(snapshot, name) == then.kind_of(snapshot, name) }
+    prove identical(as_now, as_then)
+  }
+}
+
+// The unseen names are exactly those of the funnel's that no event had when the snapshot was
+// opened, each once, whatever has been loaded since.
+pub proof fn unseen_is_exact(then: State, now: State, definition: Definition) {
+  require then.is_valid() and now.extends(then)
+  require unseen_names(now, then.snapshot(), definition) returns _
+
+  spec unseen = unseen_names(now, then.snapshot(), definition)
+  claim every name: EventName {
+    unseen.has(name) == (definition.mentions(name) and not then.has_event_named(name))
+  }
+
+  claim every name in unseen { unseen.count(it => it == name) == 1 }
+
+  kinds_are_those_seen(then, now)
 }
 
 // ASOF LATEST reports a time, and has the same steps' lines and groups as that time written out.

@@ -49,10 +49,23 @@ fn parse_names(word: Str) -> List<EventName> {
   word.split('|').map(name => events.parse_event_name(name))
 }
 
+pub spec fn Definition.mentions(self, name: EventName) -> Bool {
+  @steps.any(step => step.names.has(name) or step.forbidden_next.has(name))
+}
+
 // The names of the events that it takes or forbids, each once, in the order first written.
 pub fn Definition.names(self) -> List<EventName> {
+  claim every name: EventName { result.has(name) == @mentions(name) }
+  claim every name in result { result.count(it => it == name) == 1 }
+
+  written = @steps.flat_map(step => step.names + step.forbidden_next)
   var names = List<EventName>()
-  for name in @steps.flat_map(step => step.names + step.forbidden_next) { names.push_unique(name) }
+  for at, name in written {
+    invariant every other: EventName { names.has(other) == written[..at].has(other) }
+
+    names.push_unique(name)
+  }
+
   names
 }
 

@@ -54,14 +54,13 @@ pub State is saved_state.Stored {
     kept_is_named = tx.keeps_rule("events are only added under a new batch's name", is_named)
     proved require kept_is_named
 
-    // Snapshots rely on these, which are proved and never run. Only a test skips the proof.
+    // These are proved and never run. Only a test skips the proof.
     if not tx.skips_proof {
+      // Snapshots rely on these two.
       proved require after.extends(before)
       proved require if before.is_valid() { after.is_valid() }
-    }
 
-    // A name with a byte order mark looks like one without. Older data may already have some.
-    if not tx.skips_proof {
+      // A name with a byte order mark looks like one without. Older data may already have some.
       proved require after.has_same_marked_names(before)
     }
   }
@@ -78,13 +77,21 @@ spec fn State.has_same_marked_names(self, earlier: State) -> Bool {
 
 // ## Numbering
 
-// Whether each name has a number of its own, and each event has only numbers that are in use.
+// Whether each name has a number of its own, each event has only numbers that are in use, and each
+// kind has an event.
 pub spec fn State.is_valid(self) -> Bool {
-  is_numbering(@accounts.contents()) and is_numbering(@kinds.contents()) and every key: EventKey {
-    if @events.row(key) is some(kind) {
-      key.0 < @accounts.size() and key.2 < @events.size() and kind < @kinds.size()
+  is_numbering(@accounts.contents())
+    and is_numbering(@kinds.contents())
+    and every key: EventKey {
+      if @events.row(key) is some(kind) {
+        key.0 < @accounts.size() and key.2 < @events.size() and kind < @kinds.size()
+      }
     }
-  }
+    and every name: Text {
+      if @kinds.row(name) is some(kind) {
+        any key: EventKey { @events.row(key) == kind }
+      }
+    }
 }
 
 spec fn is_numbering(numbers: SpecMap<Text, u32>) -> Bool {
@@ -312,6 +319,19 @@ pub fn State.latest_time(self, snapshot: Snapshot) -> Moment? {
 pub proof fn nothing_is_after_latest(state: State, snapshot: Snapshot, account: AccountId) {
   claim every event in state.history(snapshot, account).events {
     state.latest_time(snapshot) is some(time) and event.time <= time
+  }
+}
+
+// Whether any event, of any account and at any time, has this name.
+pub spec fn State.has_event_named(self, name: Text) -> Bool {
+  @kinds.row(name) is some(kind) and any key: EventKey { @events.row(key) == kind }
+}
+
+// A snapshot knows just the names that events had when it was opened.
+pub proof fn kinds_are_those_seen(then: State, now: State) {
+  require then.is_valid() and now.extends(then)
+  claim every name: Text {
+    (now.kind_of(then.snapshot(), name) is not none) == then.has_event_named(name)
   }
 }
 
