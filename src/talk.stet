@@ -45,16 +45,22 @@ pub fn handle_connection(edit connection: listener.Connection) {
 // listener ends sessions that are waiting with input left in their buffers, as they do in its own
 // read_line. So this takes each piece of a line out of the buffer before it waits for the next.
 fn read_line(edit connection: listener.Connection) -> List<u8> {
-  var line = List<u8>()
+  var line = read_piece(edit connection)
   while line.last() != '\n' {
     if line.size > max_line_size + "\r".size { fail listener.EndReason.too_long }
-    _ = connection.peek(1)  // This reads 4 KB at a time, where fill_buffer would hold 64 KB.
-    line.append(connection.read_some(connection.buffered().find_or_end('\n') + 1))
+    line.append(read_piece(edit connection))
   }
 
   line.truncate(line.size - if line.ends_with("\r\n") { 2 } else { 1 })
   if line.size > max_line_size { fail listener.EndReason.too_long }
   line
+}
+
+// Returns what has arrived, up to and including the next LF.
+fn read_piece(edit connection: listener.Connection) -> List<u8> {
+  // This reads 4 KB at a time, where fill_buffer would hold 64 KB.
+  if connection.buffered().is_empty() { _ = connection.peek(1) }
+  connection.read_some(connection.buffered().find_or_end('\n') + 1)
 }
 
 data Reply { text: Frozen<Text>, is_last: Bool = false }
