@@ -78,9 +78,10 @@ The codes are `unknown` (not a command), `bad` (a malformed argument or event), 
 A line holds up to 8,192 bytes and a name up to 256, with no spaces. A batch or a page has up to 2,500 lines, a funnel up to 32 steps and 128 event names, and a session up to 100 funnels and groups.
 
 ## Loading
-Events can't be removed, so check two things before you load:
+Events can't be removed, so check three things before you load:
 - **Exports mustn't overlap.** Identical lines are two events, whether they're in one batch or in two with different names.
 - **The last line needs its newline.** A batch ends by its count alone. Without the newline, whatever you send next becomes part of the last event, as in `paySNAPSHOT`.
+- **Events at the same instant have to be in order.** If times are in whole seconds and an export isn't in order, an account that took two steps in one second can count as a dropout.
 
 Many exports begin with a byte order mark (the bytes EF BB BF). One at the very start of any event's line is ignored, also in telling whether a batch is a repeat. One anywhere else in the line gets the batch `ERR bad`.
 
