@@ -1,8 +1,8 @@
 // These tests run the real main on a simulated network, disk and clock.
 import tasks
 import server/scenarios {
-  checkpoint, close, kill, power_loss, read_file_bytes, send_sigterm, set_disk_fault, start, wait,
-  write_bytes, write_file,
+  checkpoint, close, kill, power_loss, read_file_bytes, run_command, send_sigterm, set_disk_fault,
+  start, wait, write_bytes, write_file,
 }
 
 with scenarios
@@ -545,5 +545,71 @@ test "a shutdown doesn't wait for an idle client" {
     send_sigterm()
     expect since.exit_codes() == [0]
     expect checkpoint().at - since.at < 1000
+  })
+}
+
+const t1 = "2027-01-01T00:00:00Z"
+const t2 = "2027-01-02T00:00:00Z"
+
+test "a long batch is checked, saved and known again as a whole" {
+  events = List.filled_by(101, i => "u{i + 1} {t1} signup")
+  var malformed = copy events, swapped = copy events
+  malformed[50] = "u51 today signup"
+  malformed[100] = "u101"
+  swapped.swap(49, 50)
+  with_server(() => {
+    expect send("c", "LOAD b 101\n{malformed.join("\n")}")
+      == "ERR bad event 51: a time looks like 2027-01-31T09:30:00Z"
+    expect send("c", "SNAPSHOT") == "OK events=0 accounts=0"
+    expect send("c", "LOAD b 101\n{events.join("\n")}") == "OK loaded=101"
+    expect send("c", "LOAD b 101\n{events.join("\n")}") == "OK repeated=101"
+    expect send("c", "LOAD b 101\n{swapped.join("\n")}")
+      == "ERR exists batch b was loaded with different events"
+  })
+}
+
+test "if a batch's last line has no newline, the next request becomes part of its event" {
+  with_server(() => {
+    expect write_bytes("c", "LOAD a 2\nann {t1} signup\nann {t2} pay", 1s).bytes() == ""
+    expect send("c", "SNAPSHOT") == "OK loaded=2"
+    expect send("c", "SNAPSHOT") == "OK events=2 accounts=1"
+    reply = send("c", "FUNNEL f WITHIN 14d STEPS signup pay").lines()
+    expect reply[0] == "OK lines=2 accounts=1 unseen=pay"
+    expect reply[2..] == ["step=2 event=pay reached=0 dropped=1"]
+  })
+}
+
+test "a batch whose count is too small is saved without its last line" {
+  events = "ann {t1} signup\nann {t2} pay"
+  with_server(() => {
+    _ = send("c", "SNAPSHOT")
+    expect send("c", "LOAD a 1\n{events}") == "OK loaded=1\nERR unknown that isn't a command"
+    expect send("c", "LOAD a 2\n{events}") == "ERR exists batch a was loaded with different events"
+    expect send("c", "SNAPSHOT") == "OK events=1 accounts=1"
+  })
+}
+
+test "in a batch's name or a command, a byte order mark is a character like any other" {
+  with_server(() => {
+    _ = send("c", "SNAPSHOT")
+    expect send("c", "LOAD a 1\nann {t1} signup") == "OK loaded=1"
+    expect send("c", "LOAD {mark}a 1\nann {t1} signup") == "OK loaded=1"
+    expect send("c", "{mark}SNAPSHOT") == "ERR unknown that isn't a command"
+    expect send("c", "SNAPSHOT") == "OK events=2 accounts=1"
+  })
+}
+
+test "the exit code is 2 for a bad option, 3 for data that's in use, and 4 for damaged data" {
+  with_server(() => {
+    expect run_command("--port many").exit_code == 2
+    expect send("c", "LOAD a 1\nann {t1} signup") == "OK loaded=1"
+    expect run_command("--port 8091").exit_code == 3
+
+    since = checkpoint()
+    send_sigterm()
+    expect since.exit_codes() == [0]
+
+    write_file("data/state.1", saved_log().replace("ann", "anx"))
+    expect run_command("--port 8090").exit_code == 4
   })
 }

@@ -499,3 +499,32 @@ test "an event that's named like a clause is a step if it's written twice" {
   expect client.send("FUNNEL i {request}").lines()[..2]
     == ["OK lines=2 accounts=2", "step=1 event=FROM|FROM reached=1 dropped=1"]
 }
+
+test "one event that's dated far ahead sets LATEST, and a running trial then counts as lost" {
+  var client = Client {}
+  lines = ["ann 2027-01-01T00:00:00Z signup", "bo 2072-01-01T00:00:00Z view"]
+  _ = client.state.load("two", lines.map(line => Frozen.of(protocol.parse_event(line))))
+  _ = client.send("SNAPSHOT")
+  latest = client.send("FUNNEL f ASOF LATEST WITHIN 14d STEPS signup view").lines()
+  expect latest[0] == "OK lines=2 accounts=2 asof=2072-01-01T00:00:00.000Z"
+  expect latest[2..] == ["step=2 event=view reached=0 dropped=1 pending=0 lost=1"]
+  expect client.send("FUNNEL g ASOF 2027-01-02T00:00:00Z WITHIN 14d STEPS signup view")
+    .ends_with(" pending=1 lost=0")
+}
+
+test "a group can be named STEPS, and a late clause is told of before a bad limit or time" {
+  var client = Client {}
+  lines = ["ann 2027-01-01T00:00:00Z signup", "bo 2027-01-01T00:00:00Z view"]
+  _ = client.state.load("two", lines.map(line => Frozen.of(protocol.parse_event(line))))
+  _ = client.send("SNAPSHOT")
+  _ = client.send("FUNNEL f WITHIN 1d STEPS signup")
+  _ = client.send("SAVE STEPS SURVIVORS f 1")
+  expect client.send("FUNNEL g AMONG STEPS WITHIN 1d STEPS signup")
+    == "OK lines=1 accounts=1\nstep=1 event=signup reached=1 dropped=0"
+  expect client.send("FUNNEL x AMONG STEPS FROM soon WITHIN never STEPS signup UNTIL")
+    == "ERR bad clauses go before STEPS"
+  expect client.send("FUNNEL x AMONG STEPS FROM soon WITHIN never STEPS signup")
+    == "ERR bad a time limit looks like 14d or 1h30m"
+  expect client.send("FUNNEL x AMONG STEPS FROM soon WITHIN 1d STEPS signup")
+    == "ERR bad a time looks like 2027-01-31T09:30:00Z"
+}

@@ -54,6 +54,18 @@ pub fn Client.send_slowly(edit self, request: Str, cuts: [Size], pause: Duration
   @read_reply()
 }
 
+// Sends this text as it is, and closes the sending side. Returns all that comes back until the
+// server closes the connection.
+pub fn Client.send_and_finish(edit self, text: Str) -> Text {
+  @connection.send(text)
+  @connection.flush()
+  Net.shutdown(@socket)
+  var received = List<u8>()
+  loop {
+    received.append(@connection.read_some(10_000) catch :closed { return received.utf8_lossy() })
+  }
+}
+
 fn Client.read_reply(edit self) -> List<Text> {
   var lines: List<Text> = [@read_line()]
   if lines[0].strip_prefix("OK lines=") is some(rest) {
