@@ -1,4 +1,5 @@
 import runtime
+import tasks
 import server/scenarios { write_bytes }
 
 fn memory_left() -> Int {
@@ -26,8 +27,7 @@ fn measure_batches() -> u8 {
   0
 }
 
-// Near the memory limit, a task that's over 64 KB is stopped. A session's stack and names need the
-// rest of that.
+// The top of talk.stet says why.
 test "reading the largest batch adds under 16 KB to its session" with scenarios {
   name = "x".repeat(each(1, 256))
   events = "{name} 2027-01-01T00:00:00Z {name}\n".repeat(max_batch_size)
