@@ -1,5 +1,4 @@
 // An event as a client sends it, and the names that it's made of.
-import sha256
 import ./rejection { bad }
 
 const max_name_size = 256
@@ -16,8 +15,8 @@ pub const byte_order_mark = "\u{feff}"
 pub data Event { account: Name, time: Moment, name: EventName }
   where not account.contains(byte_order_mark) and not name.contains(byte_order_mark)
 
-// The events are Frozen, so that a large batch doesn't make its session large (see talk.stet).
-pub type Batch = List<Frozen<Event>>
+// A checksum of a batch's events, which is saved under the batch's name.
+pub type Fingerprint = [u8; 32]
 
 pub fn parse_name(word: Str) -> Name {
   Name.of(word) else fail bad("a name is 1 to {max_name_size} bytes of printable text")
@@ -25,18 +24,6 @@ pub fn parse_name(word: Str) -> Name {
 
 pub fn parse_event_name(word: Str) -> EventName {
   EventName.of(parse_name(word)) else fail bad("an event's name can't begin with ! or contain |")
-}
-
-pub type Fingerprint = [u8; 32]
-
-// Two batches have the same fingerprint if they have the same events in the same order.
-pub fn fingerprint(batch: Batch) -> Fingerprint {
-  var hash = sha256.Sha256.new()
-  for event in batch {
-    hash.add("{event.account} {event.time.micros()} {event.name}\n")
-  }
-
-  hash.digest()
 }
 
 fn is_name(text: Str) -> Bool {

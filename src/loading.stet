@@ -3,8 +3,8 @@ import error
 import tasks
 import server/rules
 import server/saved_state
-import ./events { Batch, Name }
-import ./receiving { joined, Parts }
+import ./batch { Batch }
+import ./events { Name }
 import ./rejection { Rejection }
 import ./state { database, State }
 
@@ -21,14 +21,14 @@ const maybe_saved: Rejection = Rejection {
 }
 
 // If memory runs out, it's the load that ends and not the session.
-pub fn load_apart(name: Name, parts: Parts) -> Text {
+pub fn load_apart(name: Name, batch: Batch) -> Text {
   claim if succeeds {
     any load(loaded_name, loaded) returned reply {
-      loaded_name == name and loaded == joined(parts) and reply == result
+      loaded_name == name and loaded == batch and reply == result
     }
   }
 
-  tasks.isolated(() => load(name, joined(parts))) catch tasks.StopReport(stop) {
+  tasks.isolated(() => load(name, batch)) catch tasks.StopReport(stop) {
     match stop.reason {
       :panic => panic("a load was stopped: {stop}")
       _ if stop.had_side_effect => fail maybe_saved
@@ -45,7 +45,7 @@ fn load(name: Name, batch: Batch) -> Text {
   claim if succeeds { State.load returned _ }
   claim if succeeds {
     any saved_state.Database<State>.change<Bool>(_, _) returned was_new {
-      result == if was_new { "OK loaded={batch.size}" } else { "OK repeated={batch.size}" }
+      result == if was_new { "OK loaded={batch.size()}" } else { "OK repeated={batch.size()}" }
     }
   }
 
@@ -57,7 +57,7 @@ fn load(name: Name, batch: Batch) -> Text {
     fail why_not_saved(e)
   }
 
-  if is_new { "OK loaded={batch.size}" } else { "OK repeated={batch.size}" }
+  if is_new { "OK loaded={batch.size()}" } else { "OK repeated={batch.size()}" }
 }
 
 // The store reports failures by HTTP's statuses. It gives this one when the disk is full, or when

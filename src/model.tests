@@ -1,6 +1,7 @@
 // Compares whole sessions with a slow model, which shares no code with the server.
 import random
 import time
+import ./batch { batch_of }
 import ./protocol
 import ./rejection { Rejection }
 import ./session { Session }
@@ -155,7 +156,7 @@ fn Trial.load(edit self, max_size: Int = 40) {
   }
 
   lines = batch.map(it => "{it.account} {Moment.from_seconds(it.second)} {it.name}")
-  expect @state.load("b{@loaded.size}", lines.map(line => Frozen.of(protocol.parse_event(line))))
+  expect @state.load("b{@loaded.size}", batch_of(lines.map(line => protocol.parse_event(line))))
   @loaded.append(batch)
 }
 

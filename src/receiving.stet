@@ -1,7 +1,8 @@
 // Collects a batch from the lines that follow LOAD.
 import serving
 import server/listener
-import ./events { Batch }
+import ./batch { Batch }
+import ./events { Event }
 import ./lines { read_line }
 import ./loading { no_room }
 import ./protocol
@@ -11,38 +12,25 @@ import ./rejection { bad, Rejection }
 // adding events at 75%, so a full server can still read a batch and confirm that it's a repeat.
 const max_memory_percent = 80
 
-// A batch is held in parts of this many events, since one list of them all would be too large for a
-// session (see talk.stet).
-const part_size = 50
-
-pub type Parts = List<Frozen<Batch>>
-
-pub fn joined(parts: Parts) -> Batch { parts.flat_map(it => copy it.value) }
-
-// Reads all of the batch's lines even if it's refused, so that none is taken for a command.
-pub fn read_batch(edit connection: listener.Connection, count: Size) -> Parts {
-  var parts = Parts(), latest = Batch(), first_problem: Rejection? = none
+pub fn read_batch(edit connection: listener.Connection, count: Size) -> Batch {
+  var batch = Batch()
   for number in 1..=count {
-    line = read_line(edit connection)
-    if first_problem is not none { continue }
-    event = protocol.parse_event(line) catch why {
-      first_problem = bad("event {number}: {why.message}")
-      continue
+    event = accept_event(read_line(edit connection), number) catch Rejection(why) {
+      batch = Batch()  // Its memory isn't held while the other lines arrive.
+
+      // They still have to be read, so that none is taken for a command.
+      for _ in number..count { _ = read_line(edit connection) }
+      fail why
     }
 
-    if serving.lasts_past(max_memory_percent, 0) {
-      first_problem = no_room
-      parts.clear()
-      latest.clear()
-      continue
-    }
-
-    latest.push(Frozen.of(event))
-    if latest.size == part_size or number == count {
-      parts.push(Frozen.of(replace(edit latest, [])))
-    }
+    batch.add(event)
   }
 
-  if first_problem is some(why) { fail why }
-  parts
+  batch
+}
+
+fn accept_event(line: [u8], number: Size) -> Event {
+  event = protocol.parse_event(line) catch why { fail bad("event {number}: {why.message}") }
+  if serving.lasts_past(max_memory_percent, 0) { fail no_room }
+  event
 }

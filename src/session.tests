@@ -1,3 +1,4 @@
+import ./batch { batch_of }
 import ./protocol
 
 type Client { state: State = State(), session: Session = Session() }
@@ -7,10 +8,10 @@ fn Client.load(edit self, lines: [Str]) {
   batch = lines.map(line => {
     [account, minutes, name] = line.words().list() else panic("an event has three words")
     time = Moment.epoch() + 1m * (minutes.to_int() else panic("the minutes are a number"))
-    Frozen.of(protocol.parse_event("{account} {time} {name}"))
+    protocol.parse_event("{account} {time} {name}")
   })
 
-  _ = @state.load("batch-{@state.snapshot().event_count}", batch)
+  _ = @state.load("batch-{@state.snapshot().event_count}", batch_of(batch))
 }
 
 fn Client.send(edit self, line: Str) -> Text {
@@ -52,7 +53,7 @@ test "times are exact, from a microsecond to the whole calendar" {
     "bo 2027-01-01T00:00:00Z a",
     "bo 2027-01-01T00:00:00.000001Z b",
   ]
-  _ = client.state.load("extremes", lines.map(line => Frozen.of(protocol.parse_event(line))))
+  _ = client.state.load("extremes", batch_of(lines.map(line => protocol.parse_event(line))))
   _ = client.send("SNAPSHOT")
   longest = "87658199h59m59.999999s"
   expect client.send("FUNNEL f WITHIN 20000y STEPS a b")
@@ -227,7 +228,7 @@ fn client_in_january() -> Client {
   ]
 
   var client = Client {}
-  _ = client.state.load("january", lines.map(line => Frozen.of(protocol.parse_event(line))))
+  _ = client.state.load("january", batch_of(lines.map(line => protocol.parse_event(line))))
   _ = client.send("SNAPSHOT")
   client
 }
@@ -366,7 +367,7 @@ test "LATEST is shown in UTC, with three digits after the second or else six" {
     ("9999-12-31T23:59:59.999999Z", "9999-12-31T23:59:59.999999Z"),
   )
   var client = Client {}
-  _ = client.state.load("one", [Frozen.of(protocol.parse_event("ann {loaded} signup"))])
+  _ = client.state.load("one", batch_of([protocol.parse_event("ann {loaded} signup")]))
   _ = client.send("SNAPSHOT")
   steps =
     "step=1 event=signup reached=1 dropped=0\nstep=2 event=pay reached=0 dropped=1 pending=1 lost=0"
@@ -429,7 +430,7 @@ fn client_with_cancellation() -> Client {
   ]
 
   var client = Client {}
-  _ = client.state.load("five", lines.map(line => Frozen.of(protocol.parse_event(line))))
+  _ = client.state.load("five", batch_of(lines.map(line => protocol.parse_event(line))))
   _ = client.send("SNAPSHOT")
   client
 }
@@ -470,7 +471,7 @@ test "a name isn't unseen just because the funnel's clauses leave out its events
 test "a name stays unseen until a snapshot has an event with it" {
   var client = client_with_cancellation()
   before = client.send("FUNNEL a {misspelled}")
-  _ = client.state.load("cy", [Frozen.of(protocol.parse_event("cy 2027-01-01T00:00:00Z cancle"))])
+  _ = client.state.load("cy", batch_of([protocol.parse_event("cy 2027-01-01T00:00:00Z cancle")]))
   expect client.send("FUNNEL again {misspelled}") == before
 
   _ = client.send("SNAPSHOT")
@@ -503,7 +504,7 @@ test "an event that's named like a clause is a step if it's written twice" {
 test "one event that's dated far ahead sets LATEST, and a running trial then counts as lost" {
   var client = Client {}
   lines = ["ann 2027-01-01T00:00:00Z signup", "bo 2072-01-01T00:00:00Z view"]
-  _ = client.state.load("two", lines.map(line => Frozen.of(protocol.parse_event(line))))
+  _ = client.state.load("two", batch_of(lines.map(line => protocol.parse_event(line))))
   _ = client.send("SNAPSHOT")
   latest = client.send("FUNNEL f ASOF LATEST WITHIN 14d STEPS signup view").lines()
   expect latest[0] == "OK lines=2 accounts=2 asof=2072-01-01T00:00:00.000Z"
@@ -515,7 +516,7 @@ test "one event that's dated far ahead sets LATEST, and a running trial then cou
 test "a group can be named STEPS, and a late clause is told of before a bad limit or time" {
   var client = Client {}
   lines = ["ann 2027-01-01T00:00:00Z signup", "bo 2027-01-01T00:00:00Z view"]
-  _ = client.state.load("two", lines.map(line => Frozen.of(protocol.parse_event(line))))
+  _ = client.state.load("two", batch_of(lines.map(line => protocol.parse_event(line))))
   _ = client.send("SNAPSHOT")
   _ = client.send("FUNNEL f WITHIN 1d STEPS signup")
   _ = client.send("SAVE STEPS SURVIVORS f 1")

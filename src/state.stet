@@ -3,7 +3,8 @@ part proofs/state
 
 import server/saved_state
 import server/store
-import ./events { Batch, Event, Fingerprint, Name }
+import ./batch { Batch }
+import ./events { Event, Fingerprint, Name }
 import ./funnel { History, Kind, Occurrence }
 import ./group { AccountId }
 import ./rejection { Rejection }
@@ -141,7 +142,7 @@ spec fn State.has_event(self, event: Event, number: Int) -> Bool {
 }
 
 // Whether this has the events of `earlier`, then each of the batch's once, and no others.
-spec fn State.has_added(self, earlier: State, batch: [Frozen<Event>]) -> Bool {
+spec fn State.has_added(self, earlier: State, batch: [Event]) -> Bool {
   @extends(earlier)
     and if earlier.is_valid() { @is_valid() }
     and @events.size() == earlier.events.size() + batch.size
@@ -160,16 +161,16 @@ spec fn State.has_added(self, earlier: State, batch: [Frozen<Event>]) -> Bool {
 // get its reply can send the batch again.
 pub fn State.load(edit self, name: Name, batch: Batch) -> Bool {
   spec is_new = not (old @batches).has(name)
-  claim if is_new { succeeds and result and @has_added(old self, batch) }
+  claim if is_new { succeeds and result and @has_added(old self, batch.events) }
 
   // A name that's been used adds nothing, and is only confirmed for the same fingerprint.
   claim if not is_new {
     identical(self, old self) and if succeeds { not result }
   }
 
-  claim succeeds == (@batches.row(name) == events.fingerprint(batch))
+  claim succeeds == (@batches.row(name) == batch.fingerprint())
 
-  fingerprint = events.fingerprint(batch)
+  fingerprint = batch.fingerprint()
   if @batches.get(name) is some(earlier) {
     if earlier == fingerprint { return false }
     fail Rejection { code: :exists, message: "batch {name} was loaded with different events" }
@@ -181,11 +182,12 @@ pub fn State.load(edit self, name: Name, batch: Batch) -> Bool {
 }
 
 fn State.add_events(edit self, batch: Batch) {
-  claim @has_added(old self, batch) and identical(@batches, old @batches)
+  claim @has_added(old self, batch.events) and identical(@batches, old @batches)
 
-  for at, event in batch {
-    invariant @has_added(old self, batch[..at]) and identical(@batches, old @batches)
+  for at in 0..batch.size() {
+    invariant @has_added(old self, batch.events[..at]) and identical(@batches, old @batches)
 
+    event = batch.event(at)
     account = @accounts.get(event.account) else @add_account(event.account)
     kind = @kinds.get(event.name) else @add_kind(event.name)
     @events.insert((account, event.time, @events.size()), kind)

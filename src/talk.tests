@@ -20,7 +20,7 @@ fn measure_batches() -> u8 {
       }
 
       connection.send("{before - memory_left()}")
-      expect not batch.is_empty()
+      expect batch.size() == max_batch_size
     },
     send_goodbye,
   )
