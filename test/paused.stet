@@ -2,36 +2,16 @@
 // want its place.
 import tasks
 import ./support/client { check_equal, check_one_of, Client, connect, load_request, with_server }
-
-const no_room = "ERR full the server has no room for more events"
-const no_slot = "ERR full the server has no room for this session"
-
-fn events_of(first: Int, count: Size, name: Str) -> List<Text> {
-  List.filled_by(count, i => "{(first + i).zero_pad(32)} 2027-01-01T00:00:00Z {name}")
+import ./support/shortage {
+  events_of, fill_with_events, no_room, session_with_group, take_every_slot,
 }
 
-fn session_with_group() -> Client {
-  var analyst = connect()
-  _ = analyst.send("SNAPSHOT")
-  _ = analyst.send("FUNNEL f WITHIN 1d STEPS signup")
-  check_equal(analyst.send("SAVE g SURVIVORS f 1")[0], "OK accounts=1")
-  analyst
-}
-
-fn fill_with_signups(edit loader: Client) {
-  var loaded = 0
-  loop {
-    reply = loader.try_load("fill{loaded}", events_of(loaded, 2_500, "signup"))
-    if reply == no_room { return }
-    check_equal(reply, "OK loaded=2500")
-    loaded += 2_500
-  }
-}
+const account_size = 32
 
 // They all send a batch of `count` events at the same time, in pieces that end inside its lines.
 fn load_in_pieces(edit analysts: [Client], count: Size, piece_size: Size, pause: Duration) {
   tasks.each(edit analysts, (i, analyst) => {
-    request = load_request("by{piece_size}-{i}", events_of(0, count, "view"))
+    request = load_request("by{piece_size}-{i}", events_of("0", count, account_size, "view"))
     cuts = List.filled_by(request.size / piece_size, n => Size((n + 1) * piece_size))
     check_one_of(analyst.send_slowly(request, cuts, pause)[0], ["OK loaded={count}", no_room])
     check_equal(
@@ -41,16 +21,6 @@ fn load_in_pieces(edit analysts: [Client], count: Size, piece_size: Size, pause:
   })
 }
 
-// Holds sessions open until the server has no room for another.
-fn take_every_slot() {
-  var others = List<Client>()
-  loop {
-    var other = connect()
-    if other.send("LIST")[0] == no_slot { return }
-    others.push(other)
-  }
-}
-
 // A listener that's full gives away the place of a client that has been silent for its first 5 s.
 fn pause_in_first_request() {
   var newcomer = connect()
@@ -58,7 +28,7 @@ fn pause_in_first_request() {
     () => newcomer.send_slowly("LIST", [2], 8s),
     () => {
       _ = tasks.sleep(6s)
-      take_every_slot()
+      _ = take_every_slot("LIST", "OK lines=0 room=100")
     },
   )
 
@@ -71,8 +41,8 @@ fn main() {
     var loader = connect()
     loader.load("first", ["ann 2027-01-01T00:00:00Z signup"])
     var analysts = List<Client>()
-    for _ in 0..10 { analysts.push(session_with_group()) }
-    fill_with_signups(edit loader)
+    for _ in 0..10 { analysts.push(session_with_group("signup", 1)) }
+    fill_with_events(edit loader, account_size, "signup")
 
     load_in_pieces(edit analysts[..2], 2_500, 65_536, 1s)
     load_in_pieces(edit analysts, 2_500, 4_096, 100ms)

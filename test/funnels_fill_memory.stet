@@ -1,24 +1,21 @@
 // A session that fills the server's memory is refused, keeps what it has, and can make room.
 import ./support/client { check_equal, connect, with_server }
+import ./support/shortage { events_of, no_memory }
 
 const funnel = "WITHIN 1h STEPS signup"
-const refusal = "ERR full the server is short of memory"
 
 fn main() {
   with_server("100000000", () => {
     var analyst = connect()
     for batch in 0..100 {
-      analyst.load(
-        "b{batch}",
-        List.filled_by(2_000, i => "u{batch}-{i} 2027-01-01T00:00:00Z signup"),
-      )
+      analyst.load("b{batch}", events_of("u{batch}", 2_000, 0, "signup"))
     }
 
     check_equal(analyst.send("SNAPSHOT")[0], "OK events=200000 accounts=200000")
     var saved = 0
     loop {
       reply = analyst.send("FUNNEL f{saved} {funnel}")[0]
-      if reply == refusal { break }
+      if reply == no_memory { break }
       check_equal(reply, "OK lines=1 accounts=200000")
       saved += 1
     }

@@ -5,18 +5,7 @@ import io
 import random
 import tasks
 import ./support/client { check_equal, Client, connect, load_request, with_server }
-
-const no_room = "ERR full the server has no room for more events"
-const no_memory = "ERR full the server is short of memory"
-const no_slot = "ERR full the server has no room for this session"
-
-fn events_of(batch: Str, count: Size, name_size: Size) -> List<Text> {
-  name = "e".repeat(name_size)
-  List.filled_by(
-    count,
-    i => "{"{batch}-{i}".pad_start(name_size, 'u')} 2027-01-01T00:00:00Z {name}",
-  )
-}
+import ./support/shortage { events_of, no_memory, no_room, take_every_slot }
 
 // A client, and what the server has told it that it did.
 type Analyst {
@@ -42,7 +31,9 @@ fn Analyst.size_up_to(edit self, largest: Size) -> Size {
 }
 
 fn Analyst.load(edit self, batch: Str) {
-  events = events_of(batch, @size_up_to(2_500), @size_up_to(256))
+  count = @size_up_to(2_500)
+  name_size = @size_up_to(256)
+  events = events_of(batch, count, name_size, "e".repeat(name_size))
   reply = @send(load_request(batch, events))[0]
   if reply == no_room { return }
   check_equal(reply, "OK loaded={events.size}")
@@ -78,26 +69,22 @@ fn Analyst.act(edit self, name: Str) {
   check_equal(listed.join(" "), (["first"] + @saved).join(" "))
 }
 
-// Opens sessions until the server has no room for another.
-fn connect_all(is_slow: Bool) -> List<Analyst> {
-  var analysts = List<Analyst>()
-  loop {
-    var newcomer = connect()
-    reply = newcomer.send("SNAPSHOT")[0]
-    if reply == no_slot { return analysts }
-    check_equal(reply, "OK events=2500 accounts=2500")
-    _ = newcomer.send("FUNNEL f WITHIN 1h STEPS e")
-    check_equal(newcomer.send("SAVE first DROPOUTS f 1")[0], "OK accounts=2500")
-    check_equal(newcomer.send("FORGET f")[0], "OK")
-    analysts.push(Analyst { client: newcomer, rng: random.new(analysts.size), is_slow })
-  }
+// Its session has just the group `first`, of the first batch's accounts.
+fn new_analyst(take client: Client, seed: Int, is_slow: Bool) -> Analyst {
+  _ = client.send("FUNNEL f WITHIN 1h STEPS e")
+  check_equal(client.send("SAVE first DROPOUTS f 1")[0], "OK accounts=2500")
+  check_equal(client.send("FORGET f")[0], "OK")
+  Analyst { client, rng: random.new(seed), is_slow }
 }
 
 fn crowd(rounds: Size, is_slow: Bool) {
   with_server("100000000", () => {
     var observer = connect()
-    observer.load("first", events_of("first", 2_500, 256))
-    var analysts = connect_all(is_slow)
+    observer.load("first", events_of("first", 2_500, 256, "e".repeat(256)))
+    admitted = take_every_slot("SNAPSHOT", "OK events=2500 accounts=2500")
+    var analysts = List<Analyst>()
+    for i, client in take admitted { analysts.push(new_analyst(client, i, is_slow)) }
+
     tasks.each(edit analysts, (i, analyst) => {
       for round in 0..rounds { analyst.act("n{i}-{round}") }
     })
