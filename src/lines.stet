@@ -8,7 +8,7 @@ import ./protocol { max_line_size }
 // connections are short, the listener ends sessions that are waiting like that. So this takes each
 // piece out of the buffer before it waits for the next. That a session with an empty buffer is
 // spared was found by trial, and the listener doesn't promise it. If that changes,
-// test/paused.stet and test/clients_fill_slots_and_memory.stet will fail.
+// test/paused.stet and test/slow_crowd_fills_memory.stet will fail.
 pub fn read_line(edit connection: listener.Connection) -> List<u8> {
   var line = read_piece(edit connection)
   while line.last() != '\n' {

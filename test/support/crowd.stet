@@ -1,11 +1,10 @@
 // As many clients as the server admits send requests of every kind and size, while their events and
 // results fill its memory. Each request is carried out, or else refused with nothing changed,
 // however slowly it arrives.
-import io
 import random
 import tasks
-import ./support/client { check_equal, Client, connect, load_request, with_server }
-import ./support/shortage { events_of, no_memory, no_room, take_every_slot }
+import ./client { check_equal, Client, connect, load_request, with_server }
+import ./shortage { events_of, no_memory, no_room, take_every_slot }
 
 // A client, and what the server has told it that it did.
 type Analyst {
@@ -77,7 +76,7 @@ fn new_analyst(take client: Client, seed: Int, is_slow: Bool) -> Analyst {
   Analyst { client, rng: random.new(seed), is_slow }
 }
 
-fn crowd(rounds: Size, is_slow: Bool) {
+pub fn run_crowd(rounds: Size, is_slow: Bool) {
   with_server("100000000", () => {
     var observer = connect()
     observer.load("first", events_of("first", 2_500, 256, "e".repeat(256)))
@@ -95,10 +94,4 @@ fn crowd(rounds: Size, is_slow: Bool) {
       panic("only {confirmed} events were accepted, though more would fit")
     }
   })
-}
-
-fn main() {
-  crowd(80, is_slow: false)
-  io.remove_tree("data")
-  crowd(40, is_slow: true)
 }
