@@ -242,25 +242,16 @@ const mark = "\u{feff}"  // a byte order mark
 const di_pays = "di 2027-01-01T00:00:00Z signup\ndi 2027-01-02T00:00:00Z pay"
 
 test "a byte order mark is ignored at the start of an event's line, and refused elsewhere" {
-  five_events = """
-    ann 2027-01-01T00:00:00Z signup
-    ann 2027-01-02T00:00:00Z cancel
-    ann 2027-01-03T00:00:00Z pay
-    bo 2027-01-01T00:00:00Z signup
-    bo 2027-01-02T00:00:00Z pay
-    """
   with_server(() => {
-    _ = send("c", "LOAD five 5\n{five_events}")
-    _ = send("c", "LOAD cy 1\ncy 2027-01-01T00:00:00Z cancle")
     expect send("c", "LOAD di 2\n{mark}{di_pays}") == "OK loaded=2"
     expect send("c", "LOAD di 2\n{mark}{di_pays}") == "OK repeated=2"
     expect send("c", "LOAD di 2\n{di_pays}") == "OK repeated=2"
     expect send("c", "LOAD ed 1\ned 2027-01-01T00:00:00Z pay{mark}").starts_with("ERR bad ")
     expect send("c", "LOAD ed 1\n{mark}{mark}ed 2027-01-01T00:00:00Z pay").starts_with("ERR bad ")
-    expect send("c", "SNAPSHOT") == "OK events=8 accounts=4"
+    expect send("c", "SNAPSHOT") == "OK events=2 accounts=1"
     expect send("c", "FUNNEL e WITHIN 14d STEPS signup pay")
       .lines()[2]
-      .starts_with("step=2 event=pay reached=3 dropped=0 ")
+      .starts_with("step=2 event=pay reached=1 dropped=0 ")
   })
 }
 
@@ -283,71 +274,125 @@ test "saved names that have a byte order mark are kept, and their batch adds not
   })
 }
 
-const trial = "WITHIN 14d STEPS signup invite pay"
+const three_steps = "WITHIN 14d STEPS signup invite pay"
 
-test "ASOF LATEST follows the newest event, from an empty server through a restart" {
-  ten_events = """
-    ann 2027-01-01T00:00:00Z signup
-    ann 2027-01-02T00:00:00Z invite
-    ann 2027-01-05T00:00:00Z pay
-    bo 2027-01-02T00:00:00Z signup
-    bo 2027-01-03T00:00:00Z invite
-    cy 2027-01-10T00:00:00Z signup
-    cy 2027-01-11T00:00:00Z invite
-    cy 2027-01-18T00:00:00Z view
-    di 2027-01-04T00:00:00Z signup
-    ed 2027-01-17T00:00:00Z signup
-    """
-  first_line = "OK lines=3 accounts=5 asof=2027-01-18T00:00:00.000Z"
+// Cy's view is the newest event, and Di's limit ends exactly then.
+const ten_events = """
+  ann 2027-01-01T00:00:00Z signup
+  ann 2027-01-02T00:00:00Z invite
+  ann 2027-01-05T00:00:00Z pay
+  bo 2027-01-02T00:00:00Z signup
+  bo 2027-01-03T00:00:00Z invite
+  cy 2027-01-10T00:00:00Z signup
+  cy 2027-01-11T00:00:00Z invite
+  cy 2027-01-18T00:00:00Z view
+  di 2027-01-04T00:00:00Z signup
+  ed 2027-01-17T00:00:00Z signup
+  """
+
+// Fay's view is newer than any of those, though it isn't the last to be loaded.
+const two_more = "fay 2027-01-24T02:00:00.00025+02:00 view\ned 2027-01-20T00:00:00Z invite"
+
+// Each of these loads on the connection "c", and opens a snapshot there.
+fn load_ten() {
+  expect send("c", "LOAD ten 10\n{ten_events}") == "OK loaded=10"
+  _ = send("c", "SNAPSHOT")
+}
+
+fn load_two_more() {
+  expect send("c", "LOAD two 2\n{two_more}") == "OK loaded=2"
+  _ = send("c", "SNAPSHOT")
+}
+
+test "with no events, ASOF LATEST is refused and saves nothing" {
+  with_server(() => {
+    _ = send("c", "SNAPSHOT")
+    expect send("c", "FUNNEL a ASOF LATEST {three_steps}").starts_with("ERR missing ")
+    expect send("c", "LIST") == "OK lines=0 room=100"
+  })
+}
+
+test "ASOF LATEST reports the newest event's time, and has the steps of that time written out" {
   steps = """
     step=1 event=signup reached=5 dropped=0
     step=2 event=invite reached=3 dropped=2 pending=1 lost=1 from_previous=24h0m0s/24h0m0s/24h0m0s/24h0m0s from_start=24h0m0s/24h0m0s/24h0m0s/24h0m0s
     step=3 event=pay reached=1 dropped=2 pending=1 lost=1 from_previous=72h0m0s/72h0m0s/72h0m0s/72h0m0s from_start=96h0m0s/96h0m0s/96h0m0s/96h0m0s
     """
   with_server(() => {
-    _ = send("c", "SNAPSHOT")
-    expect send("c", "FUNNEL a ASOF LATEST {trial}").starts_with("ERR missing ")
-    expect send("c", "LIST") == "OK lines=0 room=100"
-
-    // Cy's view sets the date, and Di's limit ends exactly then.
-    expect send("c", "LOAD ten 10\n{ten_events}") == "OK loaded=10"
-    _ = send("c", "SNAPSHOT")
-    expect send("c", "FUNNEL a ASOF LATEST {trial}") == "{first_line}\n{steps}"
-    expect send("c", "FUNNEL same ASOF 2027-01-18T00:00:00.000Z {trial}")
+    load_ten()
+    expect send("c", "FUNNEL a ASOF LATEST {three_steps}")
+      == "OK lines=3 accounts=5 asof=2027-01-18T00:00:00.000Z\n{steps}"
+    expect send("c", "FUNNEL same ASOF 2027-01-18T00:00:00.000Z {three_steps}")
       == "OK lines=3 accounts=5\n{steps}"
+  })
+}
 
-    // Neither a group nor a period moves it.
+test "a funnel with ASOF LATEST has pending and lost accounts to save" {
+  with_server(() => {
+    load_ten()
+    _ = send("c", "FUNNEL a ASOF LATEST {three_steps}")
     expect send("c", "SAVE nudge PENDING a 3\nPAGE nudge 0 9").lines()[2..] == ["cy"]
     expect send("c", "SAVE gone LOST a 3\nPAGE gone 0 9").lines()[2..] == ["bo"]
-    among = send("c", "FUNNEL b AMONG gone ASOF LATEST {trial}").lines()
+  })
+}
+
+test "a group that lacks the newest event doesn't move LATEST" {
+  with_server(() => {
+    load_ten()
+    _ = send("c", "FUNNEL a ASOF LATEST {three_steps}\nSAVE gone LOST a 3")
+    among = send("c", "FUNNEL b AMONG gone ASOF LATEST {three_steps}").lines()
     expect among[0] == "OK lines=3 accounts=1 asof=2027-01-18T00:00:00.000Z"
     expect among[3] == "step=3 event=pay reached=0 dropped=1 pending=0 lost=1"
-    expect send("c", "FUNNEL c FROM 2027-02-01T00:00:00Z ASOF LATEST {trial}").lines()[..2]
-      == [first_line, "step=1 event=signup reached=0 dropped=5"]
+  })
+}
 
-    // The newest event isn't the last one that's loaded.
-    two_events = "fay 2027-01-24T02:00:00.00025+02:00 view\ned 2027-01-20T00:00:00Z invite"
-    expect send("c", "LOAD two 2\n{two_events}") == "OK loaded=2"
-    _ = send("c", "SNAPSHOT")
-    later = send("c", "FUNNEL d ASOF LATEST {trial}")
-    expect later.lines()[0] == "OK lines=3 accounts=6 asof=2027-01-24T00:00:00.000250Z"
-    expect later.lines()[2].starts_with("step=2 event=invite reached=4 dropped=1 pending=0 lost=1 ")
-    expect later.lines()[3].starts_with("step=3 event=pay reached=1 dropped=3 pending=1 lost=2 ")
+test "a period doesn't move LATEST" {
+  with_server(() => {
+    load_ten()
+    lines = send("c", "FUNNEL c FROM 2027-02-01T00:00:00Z ASOF LATEST {three_steps}").lines()
+    expect lines[0] == "OK lines=3 accounts=5 asof=2027-01-18T00:00:00.000Z"
+    expect lines[1] == "step=1 event=signup reached=0 dropped=5"
+  })
+}
+
+test "a newer snapshot moves LATEST to its newest event, which needn't be the last one loaded" {
+  with_server(() => {
+    load_ten()
+    _ = send("c", "FUNNEL a ASOF LATEST {three_steps}")
+    load_two_more()
+    later = send("c", "FUNNEL d ASOF LATEST {three_steps}").lines()
+    expect later[0] == "OK lines=3 accounts=6 asof=2027-01-24T00:00:00.000250Z"
+    expect later[2].starts_with("step=2 event=invite reached=4 dropped=1 pending=0 lost=1 ")
+    expect later[3].starts_with("step=3 event=pay reached=1 dropped=3 pending=1 lost=2 ")
     expect send("c", "SAVE running PENDING d 3\nPAGE running 0 9").lines()[2..] == ["ed"]
+  })
+}
+
+test "after a restart, an older event doesn't move LATEST" {
+  with_server(() => {
+    load_ten()
+    load_two_more()
+    before = send("c", "FUNNEL d ASOF LATEST {three_steps}")
+    expect before.starts_with("OK lines=3 accounts=6 asof=2027-01-24T00:00:00.000250Z\n")
 
     send_sigterm()
     start([])
     expect send("after", "LOAD old 1\nann 2026-12-31T00:00:00Z view") == "OK loaded=1"
     _ = send("after", "SNAPSHOT")
-    expect send("after", "FUNNEL d ASOF LATEST {trial}") == later
+    expect send("after", "FUNNEL d ASOF LATEST {three_steps}") == before
+  })
+}
 
+test "anywhere but after ASOF, LATEST is a name and not a time" {
+  with_server(() => {
+    load_ten()
     for clause in ["FROM LATEST", "UNTIL LATEST", "ASOF latest"] {
-      expect send("after", "FUNNEL x {clause} {trial}").starts_with("ERR bad ")
+      expect send("c", "FUNNEL x {clause} {three_steps}").starts_with("ERR bad ")
     }
 
-    expect send("after", "LOAD bad 1\nann LATEST view").starts_with("ERR bad ")
-    expect send("after", "FUNNEL LATEST WITHIN 1d STEPS LATEST")
-      == "OK lines=1 accounts=6 unseen=LATEST\nstep=1 event=LATEST reached=0 dropped=6"
+    expect send("c", "LOAD bad 1\nann LATEST view").starts_with("ERR bad ")
+    expect send("c", "FUNNEL LATEST WITHIN 1d STEPS LATEST")
+      == "OK lines=1 accounts=5 unseen=LATEST\nstep=1 event=LATEST reached=0 dropped=5"
   })
 }
 
@@ -355,7 +400,7 @@ test "while newer events arrive, ASOF LATEST keeps to the session's snapshot" {
   with_server(() => simulate(only: [], () => {
     _ = send("analyst", "LOAD first 1\n{signup}")
     _ = send("analyst", "SNAPSHOT")
-    before = send("analyst", "FUNNEL before ASOF LATEST {trial}")
+    before = send("analyst", "FUNNEL before ASOF LATEST {three_steps}")
     expect before.starts_with(
       "OK lines=3 accounts=1 unseen=invite|pay asof=2027-01-01T09:00:00.000Z\n"
     )
@@ -365,12 +410,12 @@ test "while newer events arrive, ASOF LATEST keeps to the session's snapshot" {
         2,
         i => send("loader{i}", "LOAD b{i} 1\nann 2027-0{i + 2}-01T00:00:00Z view"),
       ),
-      () => send("analyst", "FUNNEL during ASOF LATEST {trial}"),
+      () => send("analyst", "FUNNEL during ASOF LATEST {three_steps}"),
     )
 
     expect during == before
-    expect send("analyst", "FUNNEL after ASOF LATEST {trial}") == before
-    expect send("late", "SNAPSHOT\nFUNNEL f ASOF LATEST {trial}").lines()[1]
+    expect send("analyst", "FUNNEL after ASOF LATEST {three_steps}") == before
+    expect send("late", "SNAPSHOT\nFUNNEL f ASOF LATEST {three_steps}").lines()[1]
       == "OK lines=3 accounts=1 unseen=invite|pay asof=2027-03-01T00:00:00.000Z"
   }))
 }

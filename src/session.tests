@@ -3,15 +3,27 @@ import ./protocol
 
 type Client { state: State = State(), session: Session = Session() }
 
-// Loads events that are written as "ann 5 signup", where the number is of minutes.
-fn Client.load(edit self, lines: [Str]) {
-  batch = lines.map(line => {
+// Loads one batch, whose lines are written as in LOAD.
+fn Client.load(edit self, lines: [Text]) {
+  batch = batch_of(lines.map(line => protocol.parse_event(line)))
+  expect @state.load("batch-{@state.snapshot().event_count}", batch)
+}
+
+// Turns lines such as "ann 5 signup", where the number is of minutes, into lines for LOAD.
+fn in_minutes(lines: [Str]) -> List<Text> {
+  lines.map(line => {
     [account, minutes, name] = line.words().list() else panic("an event has three words")
     time = Moment.epoch() + 1m * (minutes.to_int() else panic("the minutes are a number"))
-    protocol.parse_event("{account} {time} {name}")
+    "{account} {time} {name}"
   })
+}
 
-  _ = @state.load("batch-{@state.snapshot().event_count}", batch_of(batch))
+// It has loaded these lines, and opened a snapshot.
+fn client_with(lines: [Text]) -> Client {
+  var client = Client {}
+  client.load(lines)
+  _ = client.send("SNAPSHOT")
+  client
 }
 
 fn Client.send(edit self, line: Str) -> Text {
@@ -23,21 +35,21 @@ fn Client.send(edit self, line: Str) -> Text {
   }
 }
 
-const trial = "FUNNEL trial WITHIN 1h STEPS signup invite|import !cancel pay"
+const trial = "WITHIN 1h STEPS signup invite|import !cancel pay"
 
 // Ann pays, Bo cancels first, Cy pays too late, Di only signs up, and Ed never does.
 fn client_with_trials() -> Client {
   var client = Client {}
-  client.load(["ann 0 signup", "bo 0 signup", "cy 0 signup", "di 0 signup", "ed 0 pay"])
-  client.load(["ann 30 pay", "bo 25 cancel", "bo 30 pay", "cy 61 pay", "di 5 signup"])
-  client.load(["ann 10 invite", "bo 20 import", "cy 60 invite"])
+  client.load(in_minutes(["ann 0 signup", "bo 0 signup", "cy 0 signup", "di 0 signup", "ed 0 pay"]))
+  client.load(in_minutes(["ann 30 pay", "bo 25 cancel", "bo 30 pay", "cy 61 pay", "di 5 signup"]))
+  client.load(in_minutes(["ann 10 invite", "bo 20 import", "cy 60 invite"]))
   _ = client.send("SNAPSHOT")
   client
 }
 
 test "a funnel reports each step" {
   var client = client_with_trials()
-  expect client.send(trial) == """
+  expect client.send("FUNNEL trial {trial}") == """
     OK lines=3 accounts=5
     step=1 event=signup reached=4 dropped=1
     step=2 event=invite|import reached=3 dropped=1 from_previous=10m0s/20m0s/1h0m0s/1h0m0s from_start=10m0s/20m0s/1h0m0s/1h0m0s
@@ -46,15 +58,12 @@ test "a funnel reports each step" {
 }
 
 test "times are exact, from a microsecond to the whole calendar" {
-  var client = Client {}
-  lines = [
+  var client = client_with([
     "ann 0000-01-01T00:00:00Z a",
     "ann 9999-12-31T23:59:59.999999Z b",
     "bo 2027-01-01T00:00:00Z a",
     "bo 2027-01-01T00:00:00.000001Z b",
-  ]
-  _ = client.state.load("extremes", batch_of(lines.map(line => protocol.parse_event(line))))
-  _ = client.send("SNAPSHOT")
+  ])
   longest = "87658199h59m59.999999s"
   expect client.send("FUNNEL f WITHIN 20000y STEPS a b")
     .ends_with("from_start=1µs/1µs/{longest}/{longest}")
@@ -69,7 +78,7 @@ test "an event that nobody has had satisfies no step, and forbids nothing" {
 
 test "names that differ only in case or in how an accent is written are different names" {
   var client = Client {}
-  client.load(["zo\u{eb} 0 pay", "zoe\u{308} 0 pay", "Zo\u{eb} 0 Pay"])
+  client.load(in_minutes(["zo\u{eb} 0 pay", "zoe\u{308} 0 pay", "Zo\u{eb} 0 Pay"]))
   expect client.send("SNAPSHOT") == "OK events=3 accounts=3"
   expect client.send("FUNNEL f WITHIN 1h STEPS pay").ends_with("reached=2 dropped=1")
   expect client.send("FUNNEL F WITHIN 1h STEPS Pay").ends_with("reached=1 dropped=2")
@@ -77,26 +86,26 @@ test "names that differ only in case or in how an accent is written are differen
 
 test "a funnel needs a snapshot, which may be empty, and a name that's free" {
   var client = Client {}
-  expect client.send(trial) == "ERR missing open a SNAPSHOT first"
+  expect client.send("FUNNEL trial {trial}") == "ERR missing open a SNAPSHOT first"
   _ = client.send("SNAPSHOT")
-  expect client.send(trial)
+  expect client.send("FUNNEL trial {trial}")
     .starts_with("OK lines=3 accounts=0 unseen=signup|invite|import|cancel|pay\n")
-  expect client.send(trial) == "ERR exists the name trial is in use"
+  expect client.send("FUNNEL trial {trial}") == "ERR exists the name trial is in use"
 }
 
 test "a snapshot's answers stay the same until another is opened" {
   var client = client_with_trials()
-  before = client.send(trial)
-  client.load(["ann 15 cancel", "fay 0 signup"])
-  expect client.send(trial.replace("trial", "again")) == before
+  before = client.send("FUNNEL trial {trial}")
+  client.load(in_minutes(["ann 15 cancel", "fay 0 signup"]))
+  expect client.send("FUNNEL again {trial}") == before
 
   expect client.send("SNAPSHOT") == "OK events=15 accounts=6"
-  expect client.send(trial.replace("trial", "newer")).ends_with("event=pay reached=0 dropped=3")
+  expect client.send("FUNNEL newer {trial}").ends_with("event=pay reached=0 dropped=3")
 }
 
 test "a step's survivors and dropouts can be saved and listed" {
   var client = client_with_trials()
-  _ = client.send(trial)
+  _ = client.send("FUNNEL trial {trial}")
   (selection, expected) = each(
     ("SURVIVORS trial 1", "ann bo cy di"),
     ("DROPOUTS trial 1", "ed"),
@@ -111,7 +120,7 @@ test "a step's survivors and dropouts can be saved and listed" {
 
 test "each page says where the next begins" {
   var client = client_with_trials()
-  _ = client.send(trial)
+  _ = client.send("FUNNEL trial {trial}")
   _ = client.send("SAVE g SURVIVORS trial 1")
   expect client.send("PAGE g 0 3") == "OK lines=3 accounts=4 next=3\nann\nbo\ncy"
   expect client.send("PAGE g 3 3") == "OK lines=1 accounts=4 next=end\ndi"
@@ -121,9 +130,9 @@ test "each page says where the next begins" {
 
 test "a funnel's result and its groups stay as they were under a newer snapshot" {
   var client = client_with_trials()
-  _ = client.send(trial)
+  _ = client.send("FUNNEL trial {trial}")
   _ = client.send("SAVE early DROPOUTS trial 3")
-  client.load(["cy 60 pay"])
+  client.load(in_minutes(["cy 60 pay"]))
   _ = client.send("SNAPSHOT")
   _ = client.send("SAVE late DROPOUTS trial 3")
   expect client.send("PAGE {each("early", "late")} 0 9") == "OK lines=2 accounts=2 next=end\nbo\ncy"
@@ -131,7 +140,7 @@ test "a funnel's result and its groups stay as they were under a newer snapshot"
 
 test "the groups of two funnels can be intersected" {
   var client = client_with_trials()
-  _ = client.send(trial)
+  _ = client.send("FUNNEL trial {trial}")
   _ = client.send("FUNNEL invites WITHIN 1h STEPS signup invite")
   _ = client.send("SAVE unpaid DROPOUTS trial 3")
   _ = client.send("SAVE inviters SURVIVORS invites 2")
@@ -141,9 +150,9 @@ test "the groups of two funnels can be intersected" {
 
 test "a group fed into a funnel brings its whole history, from the snapshot that's open now" {
   var client = client_with_trials()
-  _ = client.send(trial)
+  _ = client.send("FUNNEL trial {trial}")
   _ = client.send("SAVE unpaid DROPOUTS trial 3")
-  client.load(["cy 90 return", "ann 90 return"])
+  client.load(in_minutes(["cy 90 return", "ann 90 return"]))
   expect client.send("FUNNEL before AMONG unpaid WITHIN 1d STEPS signup return") == """
     OK lines=2 accounts=2 unseen=return
     step=1 event=signup reached=2 dropped=0
@@ -158,7 +167,7 @@ test "a group fed into a funnel brings its whole history, from the snapshot that
 
 test "a command that names the wrong thing is told why" {
   var client = client_with_trials()
-  _ = client.send(trial)
+  _ = client.send("FUNNEL trial {trial}")
   _ = client.send("SAVE paid SURVIVORS trial 3")
   (request, expected) = each(
     ("SAVE paid DROPOUTS trial 1", "ERR exists the name paid is in use"),
@@ -178,7 +187,7 @@ test "a command that names the wrong thing is told why" {
 
 test "a name can be forgotten and used again, and what was made from it stays" {
   var client = client_with_trials()
-  _ = client.send(trial)
+  _ = client.send("FUNNEL trial {trial}")
   _ = client.send("SAVE unpaid DROPOUTS trial 3")
   _ = client.send("SAVE paid SURVIVORS trial 3")
   expect client.send("FORGET trial") == "OK"
@@ -195,7 +204,7 @@ test "a name can be forgotten and used again, and what was made from it stays" {
 
 test "a session holds 100 names" {
   var client = client_with_trials()
-  _ = client.send(trial)
+  _ = client.send("FUNNEL trial {trial}")
   for i in 1..100 {
     expect client.send("SAVE g{i} SURVIVORS trial 3") == "OK accounts=1"
   }
@@ -208,7 +217,7 @@ test "a session holds 100 names" {
 
 // Some of these trials have ended by January 16, some are running, and one hasn't begun.
 fn client_in_january() -> Client {
-  lines = [
+  client_with([
     "ann 2027-01-01T00:00:00Z signup",
     "ann 2027-01-02T00:00:00Z invite",
     "ann 2027-01-05T00:00:00Z pay",
@@ -225,12 +234,7 @@ fn client_in_january() -> Client {
     "ed 2027-01-14T00:00:00Z signup",
     "fay 2027-01-16T00:00:00Z signup",
     "gus 2027-01-17T00:00:00Z signup",
-  ]
-
-  var client = Client {}
-  _ = client.state.load("january", batch_of(lines.map(line => protocol.parse_event(line))))
-  _ = client.send("SNAPSHOT")
-  client
+  ])
 }
 
 const paying = "WITHIN 14d STEPS signup invite !cancel pay"
@@ -366,9 +370,7 @@ test "LATEST is shown in UTC, with three digits after the second or else six" {
     ("0000-01-01T00:00:00Z", "0000-01-01T00:00:00.000Z"),
     ("9999-12-31T23:59:59.999999Z", "9999-12-31T23:59:59.999999Z"),
   )
-  var client = Client {}
-  _ = client.state.load("one", batch_of([protocol.parse_event("ann {loaded} signup")]))
-  _ = client.send("SNAPSHOT")
+  var client = client_with(["ann {loaded} signup"])
   steps =
     "step=1 event=signup reached=1 dropped=0\nstep=2 event=pay reached=0 dropped=1 pending=1 lost=0"
   expect client.send("FUNNEL a ASOF LATEST WITHIN 1us STEPS signup pay")
@@ -382,7 +384,7 @@ const no_events = "ERR missing ASOF LATEST needs a snapshot that has events"
 test "LATEST goes by the snapshot, and not by what's been loaded since" {
   var client = Client {}
   _ = client.send("SNAPSHOT")
-  client.load(["ann 5 signup"])
+  client.load(in_minutes(["ann 5 signup"]))
   expect client.send("FUNNEL a ASOF LATEST {paying}") == no_events
 
   _ = client.send("SNAPSHOT")
@@ -390,7 +392,7 @@ test "LATEST goes by the snapshot, and not by what's been loaded since" {
   expect before.starts_with(
     "OK lines=3 accounts=1 unseen=invite|cancel|pay asof=1970-01-01T00:05:00.000Z\n"
   )
-  client.load(["ann 100000 view", "bo 100001 view"])
+  client.load(in_minutes(["ann 100000 view", "bo 100001 view"]))
   expect client.send("FUNNEL b ASOF LATEST {paying}") == before
 }
 
@@ -421,18 +423,13 @@ test "a funnel over an empty group still gets the snapshot's LATEST" {
 
 // Ann cancels before she pays, and Bo doesn't.
 fn client_with_cancellation() -> Client {
-  lines = [
+  client_with([
     "ann 2027-01-01T00:00:00Z signup",
     "ann 2027-01-02T00:00:00Z cancel",
     "ann 2027-01-03T00:00:00Z pay",
     "bo 2027-01-01T00:00:00Z signup",
     "bo 2027-01-02T00:00:00Z pay",
-  ]
-
-  var client = Client {}
-  _ = client.state.load("five", batch_of(lines.map(line => protocol.parse_event(line))))
-  _ = client.send("SNAPSHOT")
-  client
+  ])
 }
 
 const misspelled = "WITHIN 14d STEPS signup !cancle pay"
@@ -471,7 +468,7 @@ test "a name isn't unseen just because the funnel's clauses leave out its events
 test "a name stays unseen until a snapshot has an event with it" {
   var client = client_with_cancellation()
   before = client.send("FUNNEL a {misspelled}")
-  _ = client.state.load("cy", batch_of([protocol.parse_event("cy 2027-01-01T00:00:00Z cancle")]))
+  client.load(["cy 2027-01-01T00:00:00Z cancle"])
   expect client.send("FUNNEL again {misspelled}") == before
 
   _ = client.send("SNAPSHOT")
@@ -495,17 +492,14 @@ test "an event that's named like a clause is a step if it's written twice" {
   request = "WITHIN 1d STEPS FROM|FROM until"
   expect client.send("FUNNEL h {request}").starts_with("OK lines=2 accounts=2 unseen=FROM|until\n")
 
-  client.load(["ann 0 FROM", "ann 1 until"])
+  client.load(in_minutes(["ann 0 FROM", "ann 1 until"]))
   _ = client.send("SNAPSHOT")
   expect client.send("FUNNEL i {request}").lines()[..2]
     == ["OK lines=2 accounts=2", "step=1 event=FROM|FROM reached=1 dropped=1"]
 }
 
 test "one event that's dated far ahead sets LATEST, and a running trial then counts as lost" {
-  var client = Client {}
-  lines = ["ann 2027-01-01T00:00:00Z signup", "bo 2072-01-01T00:00:00Z view"]
-  _ = client.state.load("two", batch_of(lines.map(line => protocol.parse_event(line))))
-  _ = client.send("SNAPSHOT")
+  var client = client_with(["ann 2027-01-01T00:00:00Z signup", "bo 2072-01-01T00:00:00Z view"])
   latest = client.send("FUNNEL f ASOF LATEST WITHIN 14d STEPS signup view").lines()
   expect latest[0] == "OK lines=2 accounts=2 asof=2072-01-01T00:00:00.000Z"
   expect latest[2..] == ["step=2 event=view reached=0 dropped=1 pending=0 lost=1"]
@@ -513,15 +507,21 @@ test "one event that's dated far ahead sets LATEST, and a running trial then cou
     .ends_with(" pending=1 lost=0")
 }
 
-test "a group can be named STEPS, and a late clause is told of before a bad limit or time" {
-  var client = Client {}
-  lines = ["ann 2027-01-01T00:00:00Z signup", "bo 2027-01-01T00:00:00Z view"]
-  _ = client.state.load("two", batch_of(lines.map(line => protocol.parse_event(line))))
-  _ = client.send("SNAPSHOT")
+fn client_with_group_named_steps() -> Client {
+  var client = client_with(["ann 2027-01-01T00:00:00Z signup", "bo 2027-01-01T00:00:00Z view"])
   _ = client.send("FUNNEL f WITHIN 1d STEPS signup")
   _ = client.send("SAVE STEPS SURVIVORS f 1")
+  client
+}
+
+test "a group that's named STEPS doesn't begin a funnel's steps" {
+  var client = client_with_group_named_steps()
   expect client.send("FUNNEL g AMONG STEPS WITHIN 1d STEPS signup")
     == "OK lines=1 accounts=1\nstep=1 event=signup reached=1 dropped=0"
+}
+
+test "a funnel is told first of a late clause, then of a bad limit, and then of a bad time" {
+  var client = client_with_group_named_steps()
   expect client.send("FUNNEL x AMONG STEPS FROM soon WITHIN never STEPS signup UNTIL")
     == "ERR bad clauses go before STEPS"
   expect client.send("FUNNEL x AMONG STEPS FROM soon WITHIN never STEPS signup")
