@@ -1,5 +1,9 @@
 // Saving, combining and paging through groups, and the names that a session holds.
+import server/scenarios { close }
+import ../main { send, with_server }
 import ./client { client_with_trials, in_minutes, trial }
+
+with scenarios
 
 test "a step's survivors and dropouts can be saved and listed" {
   var client = client_with_trials()
@@ -101,4 +105,20 @@ test "a session holds 100 names" {
   expect client.send(one_more) == "ERR full a session holds 100 names, so FORGET one"
   expect client.send("FORGET g1") == "OK"
   expect client.send(one_more).starts_with("OK")
+}
+
+// ## On the whole server
+
+test "a session's names are its own, and end with its connection" {
+  with_server(() => {
+    for client in ["first", "second"] {
+      _ = send(client, "SNAPSHOT")
+      expect send(client, "FUNNEL f WITHIN 1h STEPS signup").starts_with("OK")
+    }
+
+    expect send("first", "SAVE g SURVIVORS f 1") == "OK accounts=0"
+    expect send("second", "PAGE g 0 1") == "ERR missing there's no group named g"
+    close("first")
+    expect send("first", "LIST") == "OK lines=0 room=100"
+  })
 }

@@ -1,5 +1,10 @@
 // The names of a funnel's that no event has, which its reply lists after unseen=.
+import tasks
+import server/scenarios
+import ../main { send, signup, with_server }
 import ./client { client_with_cancellation }
+
+with scenarios
 
 const misspelled = "WITHIN 14d STEPS signup !cancle pay"
 
@@ -42,4 +47,22 @@ test "a name stays unseen until a snapshot has an event with it" {
 
   _ = client.send("SNAPSHOT")
   expect client.send("FUNNEL newer {misspelled}").starts_with("OK lines=2 accounts=3\n")
+}
+
+// ## On the whole server
+
+test "while others load events with a funnel's unseen names, they stay unseen in its snapshot" {
+  funnel = "WITHIN 14d STEPS signup !e0 e1"
+  with_server(() => simulate(only: [], () => {
+    _ = send("analyst", "LOAD first 1\n{signup}")
+    _ = send("analyst", "SNAPSHOT")
+    (_, during) = tasks.all(
+      () => tasks.map_index(2, i => send("loader{i}", "LOAD b{i} 1\ncy 2027-01-01T00:00:00Z e{i}")),
+      () => send("analyst", "FUNNEL during {funnel}"),
+    )
+
+    expect during.starts_with("OK lines=2 accounts=1 unseen=e0|e1\n")
+    expect send("analyst", "FUNNEL after {funnel}") == during
+    expect send("analyst", "SNAPSHOT\nFUNNEL newer {funnel}").lines()[1] == "OK lines=2 accounts=2"
+  }))
 }
