@@ -207,7 +207,11 @@ pub proof fn latest_hides_nothing(
 
   spec latest = answer(state, snapshot, among, definition)
   spec whole = answer(state, snapshot, among, undated)
-  claim every step: Size { latest.outcome.counts(step) == whole.outcome.counts(step) }
+  claim every step: Size {
+    latest.outcome.count(:survivors, step) == whole.outcome.count(:survivors, step)
+      and latest.outcome.count(:dropouts, step) == whole.outcome.count(:dropouts, step)
+  }
+
   claim identical(latest.timings, whole.timings)
 
   // The two funnels differ only in a date that none of the snapshot's events is after.

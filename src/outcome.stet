@@ -59,102 +59,79 @@ pub fn measure(
   (Outcome { step_count: funnel.steps.size, has_date: funnel.as_of is not none, progress }, timings)
 }
 
-// The accounts that reached this step. Steps are numbered from 1, and everyone reaches step 0.
-pub fn Outcome.survivors(self, step: Size) -> Group {
-  claim every account: AccountId {
-    result.accounts.has(account)
-      == @progress.any(it => it.account == account and it.reached >= step)
-  }
+// The sets of accounts that a step has. Steps are numbered from 1, and everyone reaches step 0.
+pub type Cohort =
+  | survivors  // They reached the step.
+  | dropouts   // They reached the step before it, and got no further.
+  | pending    // They're dropouts that later events could still take to the step.
+  | lost       // They're dropouts that no later events could take there.
 
-  Group { accounts: @progress.filter(it => it.reached >= step).map(it => it.account) }
-}
-
-// The accounts that reached the step before this one, and got no further.
-pub fn Outcome.dropouts(self, step: Size) -> Group {
-  claim every account: AccountId {
-    result.accounts.has(account)
-      == @progress.any(it => it.account == account and it.reached == step - 1)
-  }
-
-  Group { accounts: @progress.filter(it => it.reached == step - 1).map(it => it.account) }
-}
-
-pub data Counts { reached: Size, dropped: Size }
-
-pub fn Outcome.counts(self, step: Size) -> Counts {
-  // The counts are the sizes of the groups that a client can save.
-  claim result.reached == @survivors(step).accounts.size
-  claim result.dropped == @dropouts(step).accounts.size
-
-  Counts {
-    reached: @progress.count(it => it.reached >= step),
-    dropped: @progress.count(it => it.reached == step - 1),
-  }
+// With a `match` here, saving the survivors took a quarter longer.
+fn Progress.is_in(self, cohort: Cohort, step: Size) -> Bool {
+  if cohort is :survivors { return @reached >= step }
+  @reached == step - 1 and (cohort is :dropouts or @is_pending == (cohort is :pending))
 }
 
 // Whether this step's dropouts are told apart as pending or lost.
 pub fn Outcome.is_split(self, step: Size) -> Bool { @has_date and step >= 2 }
 
-// The dropouts that later events could still take to this step.
-pub fn Outcome.pending(self, step: Size) -> Group {
+pub fn Outcome.group(self, cohort: Cohort, step: Size) -> Group {
   claim every account: AccountId {
-    result.accounts.has(account)
-      == @progress.any(it => it.account == account and it.reached == step - 1 and it.is_pending)
+    result.accounts.has(account) == @places(account, cohort, step)
   }
 
-  chosen = @progress.filter(it => it.reached == step - 1 and it.is_pending)
-  Group { accounts: chosen.map(it => it.account) }
+  Group {
+    accounts: @progress.filter_map(it => if it.is_in(cohort, step) { it.account } else { none }),
+  }
 }
 
-// The dropouts that no later events could take to this step.
-pub fn Outcome.lost(self, step: Size) -> Group {
-  claim every account: AccountId {
-    result.accounts.has(account)
-      == @progress.any(it => it.account == account and it.reached == step - 1 and not it.is_pending)
-  }
+// It's inline so that each caller's loop tests for just its own cohort.
+pub inline fn Outcome.count(self, cohort: Cohort, step: Size) -> Size {
+  // It's the size of the group that a client can save.
+  claim result == @group(cohort, step).accounts.size
 
-  chosen = @progress.filter(it => it.reached == step - 1 and not it.is_pending)
-  Group { accounts: chosen.map(it => it.account) }
+  @progress.count(it => it.is_in(cohort, step))
 }
 
-pub data Split { pending: Size, lost: Size }
+// ## What's proved of the cohorts
 
-pub fn Outcome.split(self, step: Size) -> Split {
-  // The counts are the sizes of the groups that a client can save.
-  claim result.pending == @pending(step).accounts.size
-  claim result.lost == @lost(step).accounts.size
-
-  Split {
-    pending: @progress.count(it => it.reached == step - 1 and it.is_pending),
-    lost: @progress.count(it => it.reached == step - 1 and not it.is_pending),
-  }
+// Whether the account belongs in this cohort. It's kept apart from `is_in`, which it checks.
+pub spec fn Outcome.places(self, account: AccountId, cohort: Cohort, step: Size) -> Bool {
+  @progress.any(
+    it => it.account == account and match cohort {
+      :survivors => it.reached >= step
+      :dropouts => it.reached == step - 1
+      :pending => it.reached == step - 1 and it.is_pending
+      :lost => it.reached == step - 1 and not it.is_pending
+    }
+  )
 }
 
 // Those who continued and those who dropped out add up exactly to the previous step's count.
 pub proof fn counts_add_up(outcome: Outcome, step: Size) {
   require step >= 1
-  claim outcome.counts(step).reached + outcome.counts(step).dropped
-    == outcome.counts(step - 1).reached
-  claim outcome.counts(0).reached == outcome.progress.size
+  claim outcome.count(:survivors, step) + outcome.count(:dropouts, step)
+    == outcome.count(:survivors, step - 1)
+  claim outcome.count(:survivors, 0) == outcome.progress.size
 }
 
-// Nobody is lost between two steps, appears from nowhere, or both continues and drops out.
-pub proof fn nobody_is_lost(outcome: Outcome, step: Size, account: AccountId) {
+// Nobody vanishes between two steps, appears from nowhere, or both continues and drops out.
+pub proof fn survivors_continue_or_drop_out(outcome: Outcome, step: Size, account: AccountId) {
   require step >= 1
 
-  spec continued = outcome.survivors(step).accounts.has(account)
-  spec dropped = outcome.dropouts(step).accounts.has(account)
-  claim outcome.survivors(step - 1).accounts.has(account) == (continued or dropped)
+  spec continued = outcome.group(:survivors, step).accounts.has(account)
+  spec dropped = outcome.group(:dropouts, step).accounts.has(account)
+  claim outcome.group(:survivors, step - 1).accounts.has(account) == (continued or dropped)
   claim not (continued and dropped)
 }
 
 // Pending and lost add up exactly to dropped, and each dropout is in just one of the two groups.
 pub proof fn split_adds_up(outcome: Outcome, step: Size, account: AccountId) {
-  claim outcome.split(step).pending + outcome.split(step).lost == outcome.counts(step).dropped
+  claim outcome.count(:pending, step) + outcome.count(:lost, step) == outcome.count(:dropouts, step)
 
-  spec pending = outcome.pending(step).accounts.has(account)
-  spec lost = outcome.lost(step).accounts.has(account)
-  claim outcome.dropouts(step).accounts.has(account) == (pending or lost)
+  spec pending = outcome.group(:pending, step).accounts.has(account)
+  spec lost = outcome.group(:lost, step).accounts.has(account)
+  claim outcome.group(:dropouts, step).accounts.has(account) == (pending or lost)
   claim not (pending and lost)
 }
 
@@ -163,7 +140,7 @@ pub proof fn split_adds_up(outcome: Outcome, step: Size, account: AccountId) {
 pub proof fn times_fit_counts(outcome: Outcome, timings: Timings, limit: Duration, step: Size) {
   require outcome.is_timed_by(timings, limit) and step >= 2
 
-  spec reached = outcome.counts(step).reached
+  spec reached = outcome.count(:survivors, step)
   claim timing.times_between(timings.journeys, step - 1, step).size == reached
   claim timing.times_between(timings.journeys, 1, step).size == reached
   claim (timings.spreads(step) is none) == (reached == 0)

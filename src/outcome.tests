@@ -13,10 +13,12 @@ fn outcome_among(accounts: [AccountId]) -> Outcome {
 
 test "each step splits the previous step's survivors in two" {
   outcome = outcome_among([0, 1, 2, 3, 5, 7])
-  expect outcome.survivors(1).accounts == [1, 2, 3, 5, 7] and outcome.dropouts(1).accounts == [0]
-  expect outcome.survivors(2).accounts == [2, 3, 7] and outcome.dropouts(2).accounts == [1, 5]
-  expect outcome.survivors(3).accounts == [3, 7] and outcome.dropouts(3).accounts == [2]
-  expect outcome.counts(2) == Counts { reached: 3, dropped: 2 }
+  (step, survivors, dropouts): (Size, List<AccountId>, List<AccountId>) =
+    each((1, [1, 2, 3, 5, 7], [0]), (2, [2, 3, 7], [1, 5]), (3, [3, 7], [2]))
+  expect outcome.group(:survivors, step).accounts == survivors
+  expect outcome.group(:dropouts, step).accounts == dropouts
+  expect outcome.count(:survivors, step) == survivors.size
+  expect outcome.count(:dropouts, step) == dropouts.size
 }
 
-expect outcome_among([]).counts(1) == Counts { reached: 0, dropped: 0 }
+expect Cohort.all.all(cohort => outcome_among([]).count(cohort, 1) == 0)

@@ -3,6 +3,7 @@ import time
 import ./definition { AsOf, Definition }
 import ./events { byte_order_mark, Event, Name, parse_event_name, parse_name }
 import ./funnel { Period }
+import ./outcome { Cohort }
 import ./rejection { bad, Rejection }
 
 pub const max_line_size = 8_192
@@ -28,10 +29,7 @@ pub type Command =
 
 // The accounts that go into a new group.
 pub type Selection =
-  | survivors(funnel: Name, step: Size)
-  | dropouts(funnel: Name, step: Size)
-  | pending(funnel: Name, step: Size)
-  | lost(funnel: Name, step: Size)
+  | of_step(cohort: Cohort, funnel: Name, step: Size)
   | intersection(first: Name, second: Name)
 
 pub fn parse_request(line: [u8]) -> Request {
@@ -45,14 +43,8 @@ fn parse_command(words: [Str]) -> Command {
   match words {
     ["SNAPSHOT"] => :snapshot
     ["FUNNEL", name, ..] => parse_funnel(name, words[2..])
-    ["SAVE", name, "SURVIVORS", funnel, step] =>
-      :save(parse_name(name), :survivors(parse_name(funnel), parse_step(step)))
-    ["SAVE", name, "DROPOUTS", funnel, step] =>
-      :save(parse_name(name), :dropouts(parse_name(funnel), parse_step(step)))
-    ["SAVE", name, "PENDING", funnel, step] =>
-      :save(parse_name(name), :pending(parse_name(funnel), parse_step(step)))
-    ["SAVE", name, "LOST", funnel, step] =>
-      :save(parse_name(name), :lost(parse_name(funnel), parse_step(step)))
+    ["SAVE", name, word, funnel, step] if cohort_named(word) is some(cohort) =>
+      :save(parse_name(name), :of_step(cohort, parse_name(funnel), parse_step(step)))
     ["SAVE", name, "INTERSECT", first, second] =>
       :save(parse_name(name), :intersection(parse_name(first), parse_name(second)))
     ["PAGE", group, offset, limit] => :page(
@@ -65,6 +57,14 @@ fn parse_command(words: [Str]) -> Command {
     ["FORGET", name] => :forget(parse_name(name))
     else => fail explain_usage(words.first() else "")
   }
+}
+
+table cohort_named(word: Str) -> Cohort? {
+  "SURVIVORS" => :survivors
+  "DROPOUTS"  => :dropouts
+  "PENDING"   => :pending
+  "LOST"      => :lost
+  else        => none
 }
 
 const clause_keywords: List<Text> = ["AMONG", "FROM", "UNTIL", "ASOF", "WITHIN"]

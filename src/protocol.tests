@@ -10,6 +10,13 @@ test "a command with the wrong arguments is shown how it's written" {
   expect parse_request("SNAPSHOT now") fails Rejection { code: :bad, message: "expected SNAPSHOT" }
 }
 
+test "SAVE takes only its own words, in capitals" {
+  expect parse_request("SAVE g {each("lost", "Survivors", "GONE")} f 2") fails Rejection {
+    code: :bad,
+    message: "expected SAVE NAME SURVIVORS|DROPOUTS|PENDING|LOST FUNNEL STEP, or SAVE NAME INTERSECT GROUP GROUP",
+  }
+}
+
 const early = "2027-01-02T00:00:00Z"
 const late = "2027-01-02T00:00:00.000001Z"
 

@@ -44,15 +44,15 @@ pub fn funnel_summary(accounts: Size, unseen: [EventName]) -> Text {
 pub fn step_lines(steps: [NamedStep], outcome: Outcome, timings: Timings) -> List<Text> {
   var lines = List<Text>()
   for index, step in steps {
-    counts = outcome.counts(index + 1)
-    var line = "step={index + 1} event={step.names.join("|")}"
-    line.add(" reached={counts.reached} dropped={counts.dropped}")
-    if outcome.is_split(index + 1) {
-      split = outcome.split(index + 1)
-      line.add(" pending={split.pending} lost={split.lost}")
+    number = index + 1
+    var line = "step={number} event={step.names.join("|")}"
+    line.add(" reached={outcome.count(:survivors, number)}")
+    line.add(" dropped={outcome.count(:dropouts, number)}")
+    if outcome.is_split(number) {
+      line.add(" pending={outcome.count(:pending, number)} lost={outcome.count(:lost, number)}")
     }
 
-    if timings.spreads(index + 1) is some(times) {
+    if timings.spreads(number) is some(times) {
       line.add(" from_previous={spread_text(times.from_previous)}")
       line.add(" from_start={spread_text(times.from_start)}")
     }

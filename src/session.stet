@@ -6,7 +6,7 @@ import ./analysis
 import ./definition { Definition }
 import ./events { Name }
 import ./group { AccountId, Group }
-import ./outcome { Outcome }
+import ./outcome { Cohort, Outcome }
 import ./protocol { Command, Selection }
 import ./rejection { bad, Rejection }
 import ./report
@@ -154,10 +154,7 @@ fn Session.select(self, selection: Selection) -> Group {
   }
 
   match selection {
-    :survivors(funnel, step) => @funnel_with_step(funnel, step).survivors(step)
-    :dropouts(funnel, step) => @funnel_with_step(funnel, step).dropouts(step)
-    :pending(funnel, step) => @funnel_with_split(funnel, step).pending(step)
-    :lost(funnel, step) => @funnel_with_split(funnel, step).lost(step)
+    :of_step(cohort, funnel, step) => @funnel_with(cohort, funnel, step).group(cohort, step)
     :intersection(first, second) => @group_named(first).intersect(@group_named(second))
   }
 }
@@ -181,19 +178,15 @@ fn compute<T: Copy + Owned>(work: pure fn() -> T fails Rejection allowing tasks.
 
 // ## Looking things up
 
-fn Session.funnel_with_step(self, name: Name, step: Size) -> Frozen<Outcome> {
+// The named funnel, if it has this cohort at this step.
+fn Session.funnel_with(self, cohort: Cohort, name: Name, step: Size) -> Frozen<Outcome> {
   some(:funnel(found)) = @saved.get(name)
     else fail Rejection { code: :missing, message: "there's no funnel named {name}" }
   if step > found.step_count {
     fail bad("{name} has {found.step_count.with_noun("step", "steps")}")
   }
 
-  found
-}
-
-fn Session.funnel_with_split(self, name: Name, step: Size) -> Frozen<Outcome> {
-  found = @funnel_with_step(name, step)
-  if not found.is_split(step) {
+  if cohort is :pending | :lost and not found.is_split(step) {
     fail bad("PENDING and LOST need a funnel with ASOF, and a step after the first")
   }
 
@@ -252,29 +245,17 @@ spec fn Session.has_group(self, name: Name) -> Bool { @saved.get(name) is some(:
 
 spec fn Session.can_select(self, selection: Selection) -> Bool {
   match selection {
-    :survivors(funnel, step) | :dropouts(funnel, step) =>
-      @saved.get(funnel) is some(:funnel(found)) and step <= found.step_count
-    :pending(funnel, step) | :lost(funnel, step) => @saved.get(funnel) is some(:funnel(found))
-      and found.has_date
-      and 2 <= step <= found.step_count
+    :of_step(cohort, funnel, step) => @saved.get(funnel) is some(:funnel(found))
+      and step <= found.step_count
+      and if cohort is :pending | :lost { found.has_date and step >= 2 }
     :intersection(first, second) => @has_group(first) and @has_group(second)
   }
 }
 
 spec fn Session.selects(self, selection: Selection, account: AccountId) -> Bool {
   match selection {
-    :survivors(funnel, step) => @saved.get(funnel) is some(:funnel(found))
-      and found.progress.any(it => it.account == account and it.reached >= step)
-    :dropouts(funnel, step) => @saved.get(funnel) is some(:funnel(found))
-      and found.progress.any(it => it.account == account and it.reached == step - 1)
-    :pending(funnel, step) => @saved.get(funnel) is some(:funnel(found))
-      and found.progress.any(
-        it => it.account == account and it.reached == step - 1 and it.is_pending
-      )
-    :lost(funnel, step) => @saved.get(funnel) is some(:funnel(found))
-      and found.progress.any(
-        it => it.account == account and it.reached == step - 1 and not it.is_pending
-      )
+    :of_step(cohort, funnel, step) =>
+      @saved.get(funnel) is some(:funnel(found)) and found.places(account, cohort, step)
     :intersection(first, second) => @is_in_group(first, account) and @is_in_group(second, account)
   }
 }
