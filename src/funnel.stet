@@ -109,16 +109,7 @@ pub fn Funnel.standing(self, history: History) -> Standing {
   // all such attempts it began last, so it has the most time left, and the others can be forgotten.
   var open = List.filled(@steps.size + 1, Attempt()), furthest = Attempt()
   for at in 0..history.size_at(@as_of) {
-    invariant @are_open(open, history, at) and @allows(history, furthest)
-    invariant ends_before(furthest, at)
-    invariant every taken in furthest.size + 1..open.size { open[taken].is_empty() }
-    invariant every rival: List<Size> {
-      if @allows(history, rival) and ends_before(rival, at) { rival.size <= furthest.size }
-    }
-
-    invariant every rival: List<Size> { @covers(open, history, rival, at) }
-    invariant furthest == @furthest_after(history, at)
-    invariant every taken, attempt in open { attempt == @open_after(history, at, taken) }
+    invariant @has_tracked(open, furthest, history, at)
 
     if furthest.size == @steps.size {
       proof finished_stays(self, history, at, history.size_at(@as_of))
@@ -127,24 +118,7 @@ pub fn Funnel.standing(self, history: History) -> Standing {
 
     spec before = open
     @advance(edit open, history, at)
-    proof stay_open(self, before, open, history, at)
-
-    // A rival that ends at this event was open one step earlier, so the attempt that covered it
-    // then takes this event too.
-    prove every rival: List<Size> {
-      @covers(open, history, rival, at + 1)
-        and if @allows(history, rival) and ends_before(rival, at + 1) {
-          rival.size <= furthest.size
-            or (rival.size == furthest.size + 1 and not open[rival.size].is_empty())
-        }
-    } by {
-      if not rival.is_empty() {
-        spec shorter: List<Size> = rival[..rival.size - 1]
-        if @allows(history, rival) { prefix_is_allowed(self, history, rival) }
-        prove @covers(before, history, shorter, at)
-      }
-    }
-
+    proof tracking_goes_on(self, before, open, furthest, history, at)
     if not open[furthest.size + 1].is_empty() { furthest = open[furthest.size + 1] }
   }
 
@@ -152,22 +126,7 @@ pub fn Funnel.standing(self, history: History) -> Standing {
   is_pending = furthest.size < @steps.size
     and @as_of is some(as_of)
     and open.any(it => it.first() is some(start) and as_of - history.events[start].time < @limit)
-  prove every attempt in open {
-    if attempt.first() is some(start)
-        and @as_of is some(as_of)
-        and furthest.size < @steps.size
-        and as_of - history.events[start].time < @limit {
-      @is_running(history, attempt)
-    }
-  }
-
-  prove every rival: List<Size> {
-    if furthest.size < @steps.size and @is_running(history, rival) { is_pending }
-  } by {
-    prove @covers(open, history, rival, history.size_at(@as_of))
-    prove history.events[open[rival.size][0]].time >= history.events[rival[0]].time
-  }
-
+  proof open_attempts_decide_pending(self, open, furthest, history)
   Standing { furthest, is_pending }
 }
 

@@ -109,3 +109,93 @@ proof fn finished_stays(funnel: Funnel, history: History, at: Int, end: Int) {
 
   if at < end { finished_stays(funnel, history, at, end - 1) }
 }
+
+// All that `standing` knows of its two variables, once it has seen the first `end` events.
+spec fn Funnel.has_tracked(
+  self,
+  open: [Attempt],
+  furthest: [Size],
+  history: History,
+  end: Int,
+) -> Bool {
+  @are_open(open, history, end)
+    and @allows(history, furthest)
+    and ends_before(furthest, end)
+    and every taken in furthest.size + 1..open.size { open[taken].is_empty() }
+    and every rival: List<Size> {
+      if @allows(history, rival) and ends_before(rival, end) { rival.size <= furthest.size }
+    }
+    and every rival: List<Size> { @covers(open, history, rival, end) }
+    and furthest == @furthest_after(history, end)
+    and every taken, attempt in open { attempt == @open_after(history, end, taken) }
+}
+
+// One more event leaves that true, where `before` and `after` are the open attempts around it.
+proof fn tracking_goes_on(
+  funnel: Funnel,
+  before: [Attempt],
+  after: [Attempt],
+  furthest: [Size],
+  history: History,
+  at: Size,
+) {
+  require at < history.events.size and furthest.size < funnel.steps.size
+  require funnel.has_tracked(before, furthest, history, at)
+  require funnel.has_advanced(before, after, history, at)
+
+  claim {
+    further: [Size] = after[furthest.size + 1]
+    funnel.has_tracked(after, if further.is_empty() { furthest } else { further }, history, at + 1)
+  }
+
+  stay_open(funnel, before, after, history, at)
+
+  // A rival that ends at this event was open one step earlier, so the attempt that covered it then
+  // takes this event too.
+  prove every rival: List<Size> {
+    funnel.covers(after, history, rival, at + 1)
+      and if funnel.allows(history, rival) and ends_before(rival, at + 1) {
+        rival.size <= furthest.size
+          or (rival.size == furthest.size + 1 and not after[rival.size].is_empty())
+      }
+  } by {
+    if not rival.is_empty() {
+      spec shorter: List<Size> = rival[..rival.size - 1]
+      if funnel.allows(history, rival) { prefix_is_allowed(funnel, history, rival) }
+      prove funnel.covers(before, history, shorter, at)
+    }
+  }
+}
+
+// Until the account finishes, it has a running attempt just if one that was kept has time left.
+proof fn open_attempts_decide_pending(
+  funnel: Funnel,
+  open: [Attempt],
+  furthest: [Size],
+  history: History,
+) {
+  spec end = history.size_at(funnel.as_of)
+  spec is_unfinished = furthest.size < funnel.steps.size
+
+  require if is_unfinished { funnel.has_tracked(open, furthest, history, end) }
+
+  claim if is_unfinished and funnel.as_of is some(as_of) {
+    every attempt in open {
+      if attempt.first() is some(start) and as_of - history.events[start].time < funnel.limit {
+        funnel.is_running(history, attempt)
+      }
+    }
+  }
+
+  claim every rival: List<Size> {
+    if is_unfinished and funnel.is_running(history, rival) {
+      funnel.as_of is some(as_of)
+        and open.any(
+          it => it.first() is some(start) and as_of - history.events[start].time < funnel.limit
+        )
+    }
+  } by {
+    prove funnel.covers(open, history, rival, end)
+    prove history.events[open[rival.size][0]].time >= history.events[rival[0]].time
+  }
+}
