@@ -24,7 +24,7 @@ pub spec fn lacks_date(state: State, snapshot: Snapshot, definition: Definition)
 
 // The time that a funnel is shown at, if it has ASOF.
 fn date_of(state: State, snapshot: Snapshot, definition: Definition) -> Moment? {
-  // `answer` shares this function with its claims too.
+  // The claims of `resolve` call this function just as its code does, so they rest on this claim.
   claim match definition.as_of {
     none => succeeds and result is none
     some(:written(date)) => succeeds and result == date
@@ -42,14 +42,14 @@ fn date_of(state: State, snapshot: Snapshot, definition: Definition) -> Moment? 
 }
 
 fn resolve(state: State, snapshot: Snapshot, definition: Definition) -> Funnel {
-  // `answer` shares this function with its claims, so they rest on this one.
+  // The claims of `answer` call this function just as its code does, so they rest on this claim.
   claim if succeeds {
     date = date_of(state, snapshot, definition)
     identical(result, definition.resolve(date, name => state.kind_of(snapshot, name)))
   }
 
-  as_of = date_of(state, snapshot, definition)
-  definition.resolve(as_of, name => state.kind_of(snapshot, name))
+  date = date_of(state, snapshot, definition)
+  definition.resolve(date, name => state.kind_of(snapshot, name))
 }
 
 // The funnel's names that none of the snapshot's events has, which may be misspelled.
@@ -68,25 +68,29 @@ pub fn answer(state: State, snapshot: Snapshot, among: Group, definition: Defini
 
   // Each of the group's accounts is counted and timed by the furthest attempt in its history.
   claim if succeeds {
-    written = resolve(state, snapshot, definition)
+    resolved = resolve(state, snapshot, definition)
     every i, account in among.accounts {
       history = state.history(snapshot, account)
       result.outcome.progress[i].account == account
-        and result.outcome.progress[i].is_pending == written.standing(history).is_pending
-        and result.timings.journeys[i] == journey_of(history, written.standing(history).furthest)
+        and result.outcome.progress[i].is_pending == resolved.standing(history).is_pending
+        and result.timings.journeys[i] == journey_of(history, resolved.standing(history).furthest)
     }
   }
 
   claim if succeeds {
-    date = date_of(state, snapshot, definition)
+    latest = if definition.as_of is some(:latest) { state.latest_time(snapshot) } else { none }
     unseen = unseen_names(state, snapshot, definition)
-    result.reply == report.of_funnel(definition, unseen, date, result.outcome, result.timings)
+    result.reply == report.of_funnel(
+      definition.steps, definition.limit, unseen, latest, result.outcome, result.timings,
+    )
   }
 
   funnel = resolve(state, snapshot, definition)
   (measured, timings) = outcome.measure(funnel, among, account => state.history(snapshot, account))
   unseen = unseen_names(state, snapshot, definition)
-  reply = report.of_funnel(definition, unseen, funnel.as_of, measured, timings)
+  found_date = if definition.as_of is some(:latest) { funnel.date } else { none }
+  reply =
+    report.of_funnel(definition.steps, definition.limit, unseen, found_date, measured, timings)
   Answer { outcome: Frozen.of(measured), timings: proof_only(timings), reply }
 }
 
@@ -111,8 +115,8 @@ pub proof fn answer_is_fixed(then: State, now: State, among: Group, definition: 
   snapshot_is_fixed(then, now)
   spec funnel = resolve(then, snapshot, definition)
   prove identical(resolve(now, snapshot, definition), funnel) by {
-    spec as_then = definition.resolve(funnel.as_of, name => then.kind_of(snapshot, name))
-    spec as_now = definition.resolve(funnel.as_of, name => now.kind_of(snapshot, name))
+    spec as_then = definition.resolve(funnel.date, name => then.kind_of(snapshot, name))
+    spec as_now = definition.resolve(funnel.date, name => now.kind_of(snapshot, name))
     prove identical(as_now, as_then)
   }
 
@@ -216,7 +220,7 @@ pub proof fn latest_hides_nothing(
 
   // The two funnels differ only in a date that none of the snapshot's events is after.
   spec dated_funnel = resolve(state, snapshot, definition)
-  prove identical(resolve(state, snapshot, undated), Funnel { ..dated_funnel, as_of: none })
+  prove identical(resolve(state, snapshot, undated), Funnel { ..dated_funnel, date: none })
   prove every i, account in among.accounts {
     latest.timings.journeys[i] == whole.timings.journeys[i]
       and latest.outcome.progress[i].reached == whole.outcome.progress[i].reached

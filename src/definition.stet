@@ -69,11 +69,11 @@ pub fn Definition.names(self) -> List<EventName> {
   names
 }
 
-// `as_of` is the time that its ASOF stands for. `kind_of` returns none for a name that no event
+// `date` is the time that its ASOF stands for. `kind_of` returns none for a name that no event
 // has, which therefore can't match or forbid any.
-pub fn Definition.resolve(self, as_of: Moment?, kind_of: pure fn(Str) -> Kind?) -> Funnel {
+pub fn Definition.resolve(self, date: Moment?, kind_of: pure fn(Str) -> Kind?) -> Funnel {
   // The times and the steps are the same, and each step takes and forbids just what it names.
-  claim result.limit == @limit and result.period == @period and result.as_of == as_of
+  claim result.limit == @limit and result.period == @period and result.date == date
   claim result.steps.size == @steps.size
   claim every i, step in @steps {
     every kind: Kind {
@@ -88,5 +88,5 @@ pub fn Definition.resolve(self, as_of: Moment?, kind_of: pure fn(Str) -> Kind?) 
     forbidden_next: step.forbidden_next.filter_map(name => kind_of(name)),
   })
 
-  Funnel { steps, limit: @limit, period: @period, as_of }
+  Funnel { steps, limit: @limit, period: @period, date }
 }

@@ -25,7 +25,7 @@ pub data Funnel {
   steps: List<Step>,
   limit: Duration,  // on the time from the first step to each later one
   period: Period = Period {},
-  as_of: Moment? = none,  // Later events are ignored.
+  date: Moment? = none,  // the time that ASOF stands for, after which events are ignored
 }
 
 pub data Occurrence { time: Moment, kind: Kind }
@@ -35,15 +35,15 @@ pub data History { events: List<Occurrence> }
   where every i in 1..events.size { events[i - 1].time <= events[i].time }
 
 // The number of events up to and including this time, or of all of them if there's none.
-fn History.size_at(self, as_of: Moment?) -> Size {
+fn History.size_at(self, date: Moment?) -> Size {
   claim result <= @events.size
-  claim every at, event in @events { (at < result) == has_happened(event, as_of) }
+  claim every at, event in @events { (at < result) == has_happened(event, date) }
 
-  if as_of is some(time) { @events.partition_point(it => it.time <= time) } else { @events.size }
+  if date is some(time) { @events.partition_point(it => it.time <= time) } else { @events.size }
 }
 
-spec fn has_happened(event: Occurrence, as_of: Moment?) -> Bool {
-  if as_of is some(time) { event.time <= time }
+spec fn has_happened(event: Occurrence, date: Moment?) -> Bool {
+  if date is some(time) { event.time <= time }
 }
 
 // For each step that was taken, the position in the history of the event that satisfied it.
@@ -70,15 +70,15 @@ pub spec fn Funnel.allows(self, history: History, attempt: [Size]) -> Bool {
 
 // Whether the account had taken these steps by the funnel's date.
 pub spec fn Funnel.credits(self, history: History, attempt: [Size]) -> Bool {
-  @allows(history, attempt) and every at in attempt { has_happened(history.events[at], @as_of) }
+  @allows(history, attempt) and every at in attempt { has_happened(history.events[at], @date) }
 }
 
 // Whether the attempt could go on after the funnel's date: it has met no forbidden event since its
 // last step, and has time left.
 spec fn Funnel.is_running(self, history: History, attempt: [Size]) -> Bool {
-  @as_of is some(as_of)
-    and @is_open(history, attempt, history.size_at(@as_of))
-    and as_of - history.events[attempt[0]].time < @limit
+  @date is some(date)
+    and @is_open(history, attempt, history.size_at(@date))
+    and date - history.events[attempt[0]].time < @limit
 }
 
 pub data Standing {
@@ -103,16 +103,16 @@ pub fn Funnel.standing(self, history: History) -> Standing {
       and any rival: List<Size> { @is_running(history, rival) })
 
   // Which attempt it is depends on the date only through the events that have happened by then.
-  claim result.furthest == @furthest_after(history, history.size_at(@as_of))
+  claim result.furthest == @furthest_after(history, history.size_at(@date))
 
   // open[n] has taken n steps and met no forbidden event since, or is empty if no attempt has. Of
   // all such attempts it began last, so it has the most time left, and the others can be forgotten.
   var open = List.filled(@steps.size + 1, Attempt()), furthest = Attempt()
-  for at in 0..history.size_at(@as_of) {
+  for at in 0..history.size_at(@date) {
     invariant @has_tracked(open, furthest, history, at)
 
     if furthest.size == @steps.size {
-      proof finished_stays(self, history, at, history.size_at(@as_of))
+      proof finished_stays(self, history, at, history.size_at(@date))
       break
     }
 
@@ -124,8 +124,8 @@ pub fn Funnel.standing(self, history: History) -> Standing {
 
   // An open attempt with any time left could take all of its remaining steps at the next instant.
   is_pending = furthest.size < @steps.size
-    and @as_of is some(as_of)
-    and open.any(it => it.first() is some(start) and as_of - history.events[start].time < @limit)
+    and @date is some(date)
+    and open.any(it => it.first() is some(start) and date - history.events[start].time < @limit)
   proof open_attempts_decide_pending(self, open, furthest, history)
   Standing { furthest, is_pending }
 }
@@ -164,8 +164,8 @@ fn Funnel.advance(self, edit open: List<Attempt>, history: History, at: Size) {
 // Whether `future` has the same events as `history` up to the funnel's date. After that, it can
 // have any.
 spec fn Funnel.may_become(self, history: History, future: History) -> Bool {
-  past = history.size_at(@as_of)
-  future.size_at(@as_of) == past and every at in 0..past { future.events[at] == history.events[at] }
+  past = history.size_at(@date)
+  future.size_at(@date) == past and every at in 0..past { future.events[at] == history.events[at] }
 }
 
 // Whether `later` is this funnel once more names have their numbers. It may take and forbid other
@@ -173,7 +173,7 @@ spec fn Funnel.may_become(self, history: History, future: History) -> Bool {
 spec fn Funnel.may_grow_into(self, later: Funnel, history: History) -> Bool {
   later.limit == @limit
     and later.period == @period
-    and later.as_of == @as_of
+    and later.date == @date
     and later.steps.size == @steps.size
     and every i, step in @steps {
       every event in history.events {
@@ -187,7 +187,7 @@ spec fn Funnel.may_grow_into(self, later: Funnel, history: History) -> Bool {
 spec fn Funnel.goes_past(self, future: History, attempt: [Size], reached: Size) -> Bool {
   @allows(future, attempt)
     and attempt.size > reached
-    and has_happened(future.events[attempt[0]], @as_of)
+    and has_happened(future.events[attempt[0]], @date)
 }
 
 // If any events after the date would take an attempt further, the account is pending.
@@ -205,7 +205,7 @@ pub proof fn nobody_is_written_off(
 
   // The steps that it had taken by the date can't be all of them, so they were still running.
   if later.goes_past(future, attempt, standing.furthest.size) {
-    spec past = history.size_at(funnel.as_of)
+    spec past = history.size_at(funnel.date)
     spec taken = attempt.find_where(at => at >= past) else attempt.size
     past_part_is_credited(funnel, later, history, future, attempt, taken)
   }
@@ -216,7 +216,7 @@ pub proof fn nobody_is_chased_in_vain(funnel: Funnel, later: Funnel, history: Hi
   // Each step's event has been given a number, and there's room for one more event for each step.
   require funnel.may_grow_into(later, history) and every step in later.steps { step.kinds.size > 0 }
   require history.events.size + funnel.steps.size <= 1 << 48
-  require funnel.as_of is some(as_of) and as_of + 1us > as_of
+  require funnel.date is some(date) and date + 1us > date
 
   spec standing = funnel.standing(history)
   claim if standing.is_pending {
@@ -240,8 +240,8 @@ pub proof fn nobody_is_chased_in_vain(funnel: Funnel, later: Funnel, history: Hi
 
 // A date that no event is after changes neither how far the account got nor which attempt is timed.
 pub proof fn late_date_hides_nothing(funnel: Funnel, history: History) {
-  require every event in history.events { has_happened(event, funnel.as_of) }
+  require every event in history.events { has_happened(event, funnel.date) }
 
-  spec undated = Funnel { ..funnel, as_of: none }
+  spec undated = Funnel { ..funnel, date: none }
   claim funnel.standing(history).furthest == undated.standing(history).furthest
 }

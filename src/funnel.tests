@@ -86,14 +86,14 @@ test "an event after the period begins nothing, but can be a later step or be fo
 
 test "events at the funnel's date count, and later ones don't" {
   (second, expected) = each((-1, 0), (0, 1), (1, 3), (2, 4), (99, 4))
-  funnel = Funnel { ..funnel_of("a b c d", 3s), as_of: Moment.from_seconds(second) }
+  funnel = Funnel { ..funnel_of("a b c d", 3s), date: Moment.from_seconds(second) }
   expect funnel.standing(history_of("a.bc.d")).furthest.size == expected
 }
 
 // The funnel's date is at the last dot.
 fn is_pending(steps: Str, story: Str, period: Period = Period {}) -> Bool {
-  as_of = Moment.from_seconds(story.count("."))
-  Funnel { ..funnel_of(steps, 3s), period, as_of }.standing(history_of(story)).is_pending
+  date = Moment.from_seconds(story.count("."))
+  Funnel { ..funnel_of(steps, 3s), period, date }.standing(history_of(story)).is_pending
 }
 
 test "an account is pending from when it begins until it finishes or its limit ends" {
@@ -165,14 +165,14 @@ fn goes_further(funnel: Funnel, past: History, letters: Str, time: Moment) -> Bo
 
 test "for every short history, an account is pending just if some later events take it further" {
   steps = each("a b c", "a a b", "a!c b!a c", "a!c b!c a", "ab!b bc!c a", "a!a b!b c")
-  as_of = Moment.from_seconds(1)
-  funnel = Funnel { ..funnel_of(steps, each(0s, 1s, 1s + 1us)), as_of }
+  date = Moment.from_seconds(1)
+  funnel = Funnel { ..funnel_of(steps, each(0s, 1s, 1s + 1us)), date }
   futures = "a b c aa ab ac ba bb bc ca cb cc".words().list()
   for number in 0..4.pow(5) {
     story = List.filled_by(5, i => "abc.".bytes[(number >> (2 * i)) % 4]).utf8_lossy()
     history = history_of(story)
-    past = History { events: history.events.filter(it => it.time <= as_of) }
+    past = History { events: history.events.filter(it => it.time <= date) }
     expect funnel.standing(history).is_pending
-      == futures.any(letters => goes_further(funnel, past, letters, as_of + 1us))
+      == futures.any(letters => goes_further(funnel, past, letters, date + 1us))
   }
 }

@@ -31,7 +31,7 @@ pub fn measure(
 ) -> (Outcome, Timings) {
   // Every account of the group is there, at the furthest step that it reached, and no other is.
   claim result.0.step_count == funnel.steps.size and result.0.progress.size == among.accounts.size
-  claim result.0.has_date == (funnel.as_of is not none)
+  claim result.0.has_date == (funnel.date is not none)
   claim every i, account in among.accounts {
     standing = funnel.standing(history_of(account))
     result.0.progress[i].account == account
@@ -56,7 +56,7 @@ pub fn measure(
     progress.push(Progress { account, reached: u32(attempt.size), is_pending: standing.is_pending })
   }
 
-  (Outcome { step_count: funnel.steps.size, has_date: funnel.as_of is not none, progress }, timings)
+  (Outcome { step_count: funnel.steps.size, has_date: funnel.date is not none, progress }, timings)
 }
 
 // The sets of accounts that a step has. Steps are numbered from 1, and everyone reaches step 0.

@@ -1,6 +1,6 @@
 // Writes the replies that have several lines.
 import time
-import ./definition { Definition, NamedStep }
+import ./definition { NamedStep }
 import ./events { EventName }
 import ./outcome { Outcome }
 import ./timing { Spread, Timings }
@@ -17,23 +17,21 @@ pub fn of_page(names: [Text], total: Size, next: Size?) -> Text {
   listing("accounts={total} next={next_text}", names)
 }
 
-// `as_of` is the funnel's date, which is only shown if the server found it.
+// `found_date` is the date that the server found for ASOF LATEST. One that was written isn't shown.
 pub fn of_funnel(
-  definition: Definition,
+  steps: [NamedStep],
+  limit: Duration,
   unseen: [EventName],
-  as_of: Moment?,
+  found_date: Moment?,
   outcome: Outcome,
   timings: Timings,
 ) -> Text {
   // So `times_fit_counts` holds of every report.
-  proved require outcome.is_timed_by(timings, definition.limit)
+  proved require outcome.is_timed_by(timings, limit)
 
   var summary = funnel_summary(outcome.progress.size, unseen)
-  if definition.as_of is some(:latest) and as_of is some(found) {
-    summary.add(" asof={time.format(found)}")
-  }
-
-  listing(summary, step_lines(definition.steps, outcome, timings))
+  if found_date is some(date) { summary.add(" asof={time.format(date)}") }
+  listing(summary, step_lines(steps, outcome, timings))
 }
 
 pub fn funnel_summary(accounts: Size, unseen: [EventName]) -> Text {

@@ -174,14 +174,14 @@ proof fn open_attempts_decide_pending(
   furthest: [Size],
   history: History,
 ) {
-  spec end = history.size_at(funnel.as_of)
+  spec end = history.size_at(funnel.date)
   spec is_unfinished = furthest.size < funnel.steps.size
 
   require if is_unfinished { funnel.has_tracked(open, furthest, history, end) }
 
-  claim if is_unfinished and funnel.as_of is some(as_of) {
+  claim if is_unfinished and funnel.date is some(date) {
     every attempt in open {
-      if attempt.first() is some(start) and as_of - history.events[start].time < funnel.limit {
+      if attempt.first() is some(start) and date - history.events[start].time < funnel.limit {
         funnel.is_running(history, attempt)
       }
     }
@@ -189,9 +189,9 @@ proof fn open_attempts_decide_pending(
 
   claim every rival: List<Size> {
     if is_unfinished and funnel.is_running(history, rival) {
-      funnel.as_of is some(as_of)
+      funnel.date is some(date)
         and open.any(
-          it => it.first() is some(start) and as_of - history.events[start].time < funnel.limit
+          it => it.first() is some(start) and date - history.events[start].time < funnel.limit
         )
     }
   } by {

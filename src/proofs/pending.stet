@@ -10,7 +10,7 @@ proof fn past_part_is_credited(
   attempt: List<Size>,
   taken: Size,
 ) {
-  spec past = history.size_at(funnel.as_of)
+  spec past = history.size_at(funnel.date)
 
   require funnel.may_grow_into(later, history) and funnel.may_become(history, future)
   require later.allows(future, attempt) and 1 <= taken <= attempt.size
@@ -32,15 +32,15 @@ proof fn running_can_finish(
 ) {
   require funnel.may_grow_into(later, history) and every step in later.steps { step.kinds.size > 0 }
   require history.events.size + funnel.steps.size <= 1 << 48
-  require funnel.as_of is some(as_of) and as_of + 1us > as_of
+  require funnel.date is some(date) and date + 1us > date
   require funnel.is_running(history, running) and reached < funnel.steps.size
   claim any future: History {
     funnel.may_become(history, future)
       and any attempt: List<Size> { later.goes_past(future, attempt, reached) }
   }
 
-  spec past = history.size_at(funnel.as_of)
-  spec next = (funnel.as_of else Moment.epoch()) + 1us
+  spec past = history.size_at(funnel.date)
+  spec next = (funnel.date else Moment.epoch()) + 1us
   spec added = later.steps[running.size..].map(step => Occurrence {
     time: next,
     kind: step.kinds.first() else 0,
@@ -48,6 +48,6 @@ proof fn running_can_finish(
 
   spec future = History { events: history.events[..past] + added }
   spec attempt: List<Size> = running + range_list(past, past + added.size)
-  prove future.size_at(funnel.as_of) == past
+  prove future.size_at(funnel.date) == past
   prove later.allows(future, attempt)
 }
