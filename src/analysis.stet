@@ -1,4 +1,6 @@
 // Runs a funnel, as a client wrote it, on the events in a snapshot.
+part proofs/analysis
+
 import time
 import ./definition { Definition }
 import ./events { EventName }
@@ -94,6 +96,8 @@ pub fn answer(state: State, snapshot: Snapshot, among: Group, definition: Defini
   Answer { outcome: Frozen.of(measured), timings: proof_only(timings), reply }
 }
 
+// ## What's proved across answers
+
 // Whatever has been loaded since a snapshot was opened, a funnel gets the answer that it got then.
 pub proof fn answer_is_fixed(then: State, now: State, among: Group, definition: Definition) {
   spec snapshot = then.snapshot()
@@ -111,42 +115,9 @@ pub proof fn answer_is_fixed(then: State, now: State, among: Group, definition: 
   spec later = answer(now, snapshot, among, definition)
   claim later.outcome == first.outcome and later.reply == first.reply
 
-  // It's the same funnel on the same histories, so each account's journey is the same.
   snapshot_is_fixed(then, now)
-  spec funnel = resolve(then, snapshot, definition)
-  prove identical(resolve(now, snapshot, definition), funnel) by {
-    spec as_then = definition.resolve(funnel.date, name => then.kind_of(snapshot, name))
-    spec as_now = definition.resolve(funnel.date, name => now.kind_of(snapshot, name))
-    prove identical(as_now, as_then)
-  }
-
-  prove every i, account in among.accounts {
-    later.timings.journeys[i] == first.timings.journeys[i]
-      and later.outcome.progress[i] == first.outcome.progress[i]
-  } by {
-    spec history = then.history(snapshot, account)
-    spec standing = funnel.standing(history)
-
-    // Both answers are taken from that one standing.
-    prove first.timings.journeys[i] == journey_of(history, standing.furthest)
-      and first.outcome.progress[i].is_pending == standing.is_pending
-    prove later.timings.journeys[i] == journey_of(history, standing.furthest)
-      and later.outcome.progress[i].is_pending == standing.is_pending
-  }
-
-  timing.journeys_decide(later.timings, first.timings)
-
-  // The same names are unseen, since the snapshot knows the same ones.
-  prove identical(
-    unseen_names(now, snapshot, definition),
-    unseen_names(then, snapshot, definition),
-  ) by {
-    spec names = definition.names()
-    spec as_then = names.filter(name => then.kind_of(snapshot, name) is none)
-    spec as_now = names.filter(name => now.kind_of(snapshot, name) is none)
-    prove every name in names { now.kind_of(snapshot, name) == then.kind_of(snapshot, name) }
-    prove identical(as_now, as_then)
-  }
+  same_results(then, now, among, definition)
+  same_unseen_names(then, now, definition)
 }
 
 // The unseen names are exactly those of the funnel's that no event had when the snapshot was
@@ -218,16 +189,6 @@ pub proof fn latest_hides_nothing(
 
   claim identical(latest.timings, whole.timings)
 
-  // The two funnels differ only in a date that none of the snapshot's events is after.
-  spec dated_funnel = resolve(state, snapshot, definition)
-  prove identical(resolve(state, snapshot, undated), Funnel { ..dated_funnel, date: none })
-  prove every i, account in among.accounts {
-    latest.timings.journeys[i] == whole.timings.journeys[i]
-      and latest.outcome.progress[i].reached == whole.outcome.progress[i].reached
-  } by {
-    nothing_is_after_latest(state, snapshot, account)
-    late_date_hides_nothing(dated_funnel, state.history(snapshot, account))
-  }
-
+  latest_keeps_journeys(state, snapshot, among, definition)
   timing.journeys_decide(latest.timings, whole.timings)
 }
