@@ -20,11 +20,14 @@ pub data Definition {
   as_of: AsOf? = none,
 }
 
-// Parses a limit such as "14d", and words such as "signup !cancel invite|import pay".
-pub fn parse(limit_text: Str, words: [Str]) -> Definition {
-  limit = time.parse_duration(limit_text) else fail bad("a time limit looks like 14d or 1h30m")
+pub fn parse_limit(word: Str) -> Duration {
+  limit = time.parse_duration(word) else fail bad("a time limit looks like 14d or 1h30m")
   if limit < 0s { fail bad("a time limit can't be negative") }
+  limit
+}
 
+// Parses words such as "signup !cancel invite|import pay".
+pub fn parse_steps(words: [Str]) -> List<NamedStep> {
   misplaced = bad("a forbidden event has to be between two steps")
   var steps = List<NamedStep>()
   for word in words {
@@ -42,7 +45,7 @@ pub fn parse(limit_text: Str, words: [Str]) -> Definition {
     fail bad("a funnel can name at most {max_names} events")
   }
 
-  Definition { steps, limit }
+  steps
 }
 
 fn parse_names(word: Str) -> List<EventName> {

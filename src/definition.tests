@@ -1,16 +1,13 @@
 import ./rejection { Rejection }
 
-fn parse_steps(steps: Str) -> Definition { parse("14d", steps.words().list()) }
+fn steps_of(text: Str) -> List<NamedStep> { parse_steps(text.words().list()) }
 
 test "forbidden events belong to the gap that they're written in" {
-  expect parse_steps("signup !cancel !ban|spam invite|import pay") == Definition {
-    steps: [
-      NamedStep { names: ["signup"], forbidden_next: ["cancel", "ban", "spam"] },
-      NamedStep { names: ["invite", "import"] },
-      NamedStep { names: ["pay"] },
-    ],
-    limit: 14 * 24h,
-  }
+  expect steps_of("signup !cancel !ban|spam invite|import pay") == [
+    NamedStep { names: ["signup"], forbidden_next: ["cancel", "ban", "spam"] },
+    NamedStep { names: ["invite", "import"] },
+    NamedStep { names: ["pay"] },
+  ]
 }
 
 type Word = signup | pay | cancel
@@ -31,31 +28,27 @@ test "any funnel is parsed as it was written" (first: Choices, later: LaterSteps
     words.push(names_of(step).join("|"))
   }
 
-  parsed = parse("{seconds}s", words.join(" ").words().list())
-  expect parsed.limit == 1s * seconds
-  expect parsed.steps.map(it => copy it.names)
-    == [names_of(first)] + later.map(it => names_of(it.1))
-  expect parsed.steps.map(it => copy it.forbidden_next)
-    == later.map(it => it.0.flat_map(names_of)) + [[]]
+  expect parse_limit("{seconds}s") == 1s * seconds
+  parsed = steps_of(words.join(" "))
+  expect parsed.map(it => copy it.names) == [names_of(first)] + later.map(it => names_of(it.1))
+  expect parsed.map(it => copy it.forbidden_next) == later.map(it => it.0.flat_map(names_of)) + [[]]
 }
 
 test "malformed steps are rejected" {
   steps = each("", "!x a", "a !x", "a ! b", "a !!x b", "a| b", "a|!x b")
-  expect parse_steps(steps) fails Rejection { code: :bad, .. }
+  expect steps_of(steps) fails Rejection { code: :bad, .. }
 }
 
 test "a time limit has a unit, and can be zero but not negative" {
-  expect parse("0s", ["a"]).limit == 0s
-  expect parse(each("14", "-1s", "soon", "9999999999999999999d"), ["a"]) fails Rejection {
-    code: :bad,
-    ..,
-  }
+  expect parse_limit("14d") == 14 * 24h and parse_limit("0s") == 0s
+  word = each("14", "-1s", "soon", "9999999999999999999d")
+  expect parse_limit(word) fails Rejection { code: :bad, .. }
 }
 
 test "a funnel can have 32 steps and 128 names, and no more" {
-  expect parse_steps("a|b|c|d ".repeat(32)).steps.size == 32
-  expect parse_steps("a ".repeat(33)) fails Rejection { code: :bad, .. }
-  expect parse_steps("a|b|c|d !x " + "a|b|c|d ".repeat(31)) fails Rejection {
+  expect steps_of("a|b|c|d ".repeat(32)).size == 32
+  expect steps_of("a ".repeat(33)) fails Rejection { code: :bad, .. }
+  expect steps_of("a|b|c|d !x " + "a|b|c|d ".repeat(31)) fails Rejection {
     message: "a funnel can name at most 128 events",
     ..,
   }

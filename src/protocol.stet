@@ -67,34 +67,58 @@ table cohort_named(word: Str) -> Cohort? {
   else        => none
 }
 
-const clause_keywords: List<Text> = ["AMONG", "FROM", "UNTIL", "ASOF", "WITHIN"]
-
-fn parse_funnel(name: Str, words: [Str]) -> Command {
-  var at: Size = 0
-  among = read_clause(words, edit at, "AMONG")
-  from = read_clause(words, edit at, "FROM")
-  until = read_clause(words, edit at, "UNTIL")
-  as_of = read_clause(words, edit at, "ASOF")
-  if words[at..].find("STEPS") is some(offset)
-      and words[at + offset..].any(word => clause_keywords.has(word)) {
-    fail bad("clauses go before STEPS")
-  }
-
-  ["WITHIN", limit, "STEPS", ..] = words[at..] else fail explain_usage("FUNNEL")
-
-  :funnel(parse_name(name), among.map(parse_name), Definition {
-    ..definition.parse(limit, words[at + 3..]),
-    period: parse_period(from, until),
-    as_of: as_of.map(parse_as_of),
-  })
+// Of several mistakes, the client is told of the one that's found first here.
+fn parse_funnel(name_text: Str, words: [Str]) -> Command {
+  written = split_funnel(words)
+  name = parse_name(name_text)
+  among = written.among.map(parse_name)
+  limit = definition.parse_limit(written.limit)
+  steps = definition.parse_steps(written.steps)
+  period = parse_period(written.from, written.until)
+  as_of = written.as_of.map(parse_as_of)
+  :funnel(name, among, Definition { steps, limit, period, as_of })
 }
 
-// If the word at `at` is this keyword, returns the one after it, and moves past both.
-fn read_clause(words: [Str], edit at: Size, keyword: Str) -> Str? {
-  if words.get(at) != keyword { return none }
+// Each is written as its keyword and one more word, before STEPS.
+table Clause | keyword: Str {
+  among      | "AMONG"
+  from       | "FROM"
+  until      | "UNTIL"
+  as_of      | "ASOF"
+  within     | "WITHIN"
+}
+
+// The word that each clause was given, and those after STEPS.
+data WrittenFunnel { among: Str?, from: Str?, until: Str?, as_of: Str?, limit: Str, steps: [Str] }
+
+fn split_funnel(words: [Str]) -> WrittenFunnel {
+  var at: Size = 0
+  among = read_clause(words, edit at, :among)
+  from = read_clause(words, edit at, :from)
+  until = read_clause(words, edit at, :until)
+  as_of = read_clause(words, edit at, :as_of)
+
+  // This leaves out the clauses that have been read, since AMONG's group may be named STEPS. And it
+  // comes before WITHIN is needed, so that a WITHIN that's late isn't just reported as missing.
+  if has_late_clause(words[at..]) { fail bad("clauses go before STEPS") }
+
+  limit = read_clause(words, edit at, :within) else fail explain_usage("FUNNEL")
+  if words.get(at) != "STEPS" { fail explain_usage("FUNNEL") }
+  WrittenFunnel { among, from, until, as_of, limit, steps: words[at + 1..] }
+}
+
+// If the word at `at` is this clause's keyword, returns the one after it, and moves past both.
+fn read_clause(words: [Str], edit at: Size, clause: Clause) -> Str? {
+  if words.get(at) != clause.keyword { return none }
   value = try words.get(at + 1)
   at += 2
   value
+}
+
+// Whether a clause's keyword comes after STEPS, where it would be taken for a step.
+fn has_late_clause(words: [Str]) -> Bool {
+  start = words.find("STEPS") else return false
+  words[start..].any(word => Clause.all.any(it => it.keyword == word))
 }
 
 fn parse_period(from: Str?, until: Str?) -> Period {

@@ -20,6 +20,10 @@ test "SAVE takes only its own words, in capitals" {
 const early = "2027-01-02T00:00:00Z"
 const late = "2027-01-02T00:00:00.000001Z"
 
+fn within_an_hour(steps: [Str]) -> Definition {
+  Definition { steps: definition.parse_steps(steps), limit: 1h }
+}
+
 test "a funnel's clauses come once each and in order, and its period isn't empty" {
   clauses = each(
     "FROM",
@@ -55,10 +59,17 @@ test "any clause is refused anywhere after STEPS, whether or not it's also befor
   }
 }
 
+test "a late clause is pointed out even if WITHIN has no limit" {
+  expect parse_request("FUNNEL f WITHIN STEPS a UNTIL {late}") fails Rejection {
+    message: "clauses go before STEPS",
+    ..,
+  }
+}
+
 test "after STEPS, a word that's only like a clause is an event's name" {
   word = each("until", "!FROM", "FROM|FROM", "a|ASOF", "AMONGST", "LATEST", "STEPS", early)
   expect parse_request("FUNNEL f WITHIN 1h STEPS a {word} b")
-    == :command(:funnel("f", none, definition.parse("1h", ["a", word, "b"])))
+    == :command(:funnel("f", none, within_an_hour(["a", word, "b"])))
 }
 
 test "a funnel that's cut short anywhere is rejected" {
@@ -70,7 +81,7 @@ test "a funnel that's cut short anywhere is rejected" {
 
 test "a funnel, a group or an event can have a keyword as its name" {
   expect parse_request("FUNNEL FROM AMONG UNTIL WITHIN 1h STEPS FROM|FROM {early}")
-    == :command(:funnel("FROM", "UNTIL", definition.parse("1h", ["FROM|FROM", early])))
+    == :command(:funnel("FROM", "UNTIL", within_an_hour(["FROM|FROM", early])))
 }
 
 test "LATEST is only a time after ASOF, and in capitals" {
@@ -84,7 +95,7 @@ test "LATEST is only a time after ASOF, and in capitals" {
 }
 
 test "LATEST can name a funnel, a group, an event or an account" {
-  expected = Definition { ..definition.parse("1h", ["ASOF|ASOF", "LATEST"]), as_of: :latest }
+  expected = Definition { ..within_an_hour(["ASOF|ASOF", "LATEST"]), as_of: :latest }
   expect parse_request("FUNNEL LATEST AMONG LATEST ASOF LATEST WITHIN 1h STEPS ASOF|ASOF LATEST")
     == :command(:funnel("LATEST", "LATEST", expected))
   expect parse_event("LATEST 1970-01-01T00:00:00Z LATEST")
