@@ -115,7 +115,6 @@ pub proof fn answer_is_fixed(then: State, now: State, among: Group, definition: 
   spec later = answer(now, snapshot, among, definition)
   claim later.outcome == first.outcome and later.reply == first.reply
 
-  snapshot_is_fixed(then, now)
   same_results(then, now, among, definition)
   same_unseen_names(then, now, definition)
 }
@@ -190,5 +189,4 @@ pub proof fn latest_hides_nothing(
   claim identical(latest.timings, whole.timings)
 
   latest_keeps_journeys(state, snapshot, among, definition)
-  timing.journeys_decide(latest.timings, whole.timings)
 }

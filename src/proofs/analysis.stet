@@ -11,10 +11,6 @@ proof fn same_funnel(then: State, now: State, definition: Definition) {
   claim identical(resolve(now, snapshot, definition), resolve(then, snapshot, definition))
 
   snapshot_is_fixed(then, now)
-  spec date = date_of(then, snapshot, definition)
-  spec as_then = definition.resolve(date, name => then.kind_of(snapshot, name))
-  spec as_now = definition.resolve(date, name => now.kind_of(snapshot, name))
-  prove identical(as_now, as_then)
 }
 
 // It's the same funnel on the same histories, so each account's journey is the same.
@@ -42,14 +38,14 @@ proof fn same_results(then: State, now: State, among: Group, definition: Definit
     spec history = then.history(snapshot, account)
     spec standing = funnel.standing(history)
 
-    // Both answers are taken from that one standing.
+    // The first answer is taken from that standing.
     prove first.timings.journeys[i] == journey_of(history, standing.furthest)
       and first.outcome.progress[i].is_pending == standing.is_pending
+
+    // So is the later one, since the account's history is the same.
     prove later.timings.journeys[i] == journey_of(history, standing.furthest)
       and later.outcome.progress[i].is_pending == standing.is_pending
   }
-
-  timing.journeys_decide(later.timings, first.timings)
 }
 
 // The same names are unseen, since the snapshot knows the same ones.

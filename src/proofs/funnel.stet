@@ -195,6 +195,7 @@ proof fn open_attempts_decide_pending(
         )
     }
   } by {
+    // The attempt that was kept in the rival's place began no earlier, so it has time left too.
     prove funnel.covers(open, history, rival, end)
     prove history.events[open[rival.size][0]].time >= history.events[rival[0]].time
   }
